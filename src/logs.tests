@@ -1,0 +1,32 @@
+import system { FakeDisk }
+
+with Fs, Disk, FileInfo, FileControl = FakeDisk.new()
+
+fn scan(contents: [u8], field: Field) -> (List<Text>, Summary) {
+  io.save("log", contents)
+  var keys = List<Text>()
+  summary = each_key(io.reader("log"), field, key => keys.push(key.utf8_lossy()))
+  (keys, summary)
+}
+
+test "words are separated by runs of blanks" {
+  (keys, summary) = scan("a ann x\n  b \t bob\r\n\n \nc\nd\ne ann", :word(2))
+  expect keys == ["ann", "bob", "ann"]
+  expect summary == Summary { keyless: Skipped { lines: 2, first_line: 5 } }
+}
+
+test "a key between tabs keeps its spaces, and an empty one isn't a key" {
+  (keys, summary) = scan("1\tred shoes\tx\n2\t\tx\n\t hat\n4\n", :between_tabs(2))
+  expect keys == ["red shoes", " hat"]
+  expect summary == Summary { keyless: Skipped { lines: 2, first_line: 2 } }
+}
+
+test "a byte-order mark isn't part of the first key" {
+  expect scan("\u{feff}ann\nann\n", :word(1)).0 == ["ann", "ann"]
+}
+
+test "an empty file has no keys" { expect scan("", :word(1)) == ([], Summary {}) }
+
+test "a compressed file is refused" {
+  expect scan([0x1f, 0x8b, 8, 0, 'a', '\n'], :word(1)) fails Unusable.compressed
+}

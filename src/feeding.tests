@@ -1,0 +1,94 @@
+import concurrency_check { Call, Timing }
+import system { FakeDisk }
+import ./model { Model }
+
+with Fs, Disk, FileInfo, FileControl = FakeDisk.new()
+
+const secret: Secret = [7; 16]
+
+// There are few registers and ranks, so that threads often compete for the same one.
+data Target { index: Index, rank: Rank }
+type Index = Int where 0 <= it <= 2
+type Rank = Int where 1 <= it <= 6
+
+fn Target.hash(self) -> u64 { (u64(@index) << 60) | (u64(1) << (60 - @rank)) }
+
+type Request = feed(Target, Target) | look
+type Response = fed | saw(Estimate)
+type Requests = List<Request> where it.size <= 4
+
+fn respond(request: Request) -> Response {
+  match request {
+    :feed(first, second) => {
+      feed_batch([first.hash(), second.hash()])
+      :fed
+    }
+    :look => :saw(Shared.estimate())
+  }
+}
+
+fn fits(edit model: Model, call: Call<Request, Response>) -> Bool {
+  match call.request {
+    :feed(first, second) => {
+      model.feed(first.hash())
+      model.feed(second.hash())
+      true
+    }
+    :look => call.result is some(:saw(seen)) and model.agrees_with(seen.count, seen.variance)
+  }
+}
+
+test "threaded feeding matches some sequential order of feeds" (
+  first: Requests,
+  second: Requests,
+  third: Requests,
+) {
+  with Shared = Locked { sketch: Sketch.new(secret, 4) } {
+    var histories = cores.map([first, second, third], requests => {
+      requests.map(request => concurrency_check.call(request, Timing {}, respond))
+    })
+
+    histories.push([concurrency_check.call(Request.look, Timing {}, respond)])
+    calls = concurrency_check.merge(histories)
+    expect calls.all(call => call.result is not none)
+    expect concurrency_check.find_violation(Model.new(4), calls, fits) is none
+  }
+}
+
+// Saves a log that has these numbers as its keys.
+fn save_log(from: Int, to: Int) -> Input {
+  name = "{from}-{to}.log"
+  var text = ""
+  for key in from..to { text.add("{key}\n") }
+  io.save("./{name}", text)
+  Input { name, path: "./{name}" }
+}
+
+fn feed_in_order(to: Int) -> Sketch {
+  var fed = Sketch.new(secret, 12)
+  for key in 0..to { fed.feed(sketch.hash_key(secret, "{key}")) }
+  fed
+}
+
+test "one log is fed in order, wherever its last batch ends" {
+  keys = each(0, 1, batch_size - 1, batch_size, batch_size + 1, 2 * batch_size + 9)
+  (fed, _) = feed_logs(Sketch.new(secret, 12), [save_log(0, keys)], :word(1))
+  expect fed == feed_in_order(keys)
+}
+
+test "threads lose no key, and feeding their keys again changes nothing" {
+  inputs = [save_log(0, 3000), save_log(2000, 5000), save_log(2500, 6000)]
+  simulate(only: [], () => {
+    (fed, _) = feed_logs(Sketch.new(secret, 12), inputs, :word(1))
+    expect fed.registers == feed_in_order(6000).registers
+    expect feed_logs(fed, inputs, :word(1)).0 == fed
+  })
+}
+
+test "a read that fails never leaves a count of part of the input" {
+  inputs = [save_log(0, 40), save_log(40, 90)]
+  simulate(() => {
+    (fed, _) = feed_logs(Sketch.new(secret, 12), inputs, :word(1)) catch io.Error(_) { return }
+    expect fed.registers == feed_in_order(90).registers
+  })
+}

@@ -1,0 +1,76 @@
+// These tests run the real main on a simulated machine.
+import server/scenarios { CommandResult, run_command, write_file }
+
+fn with_tool(scene: fn()) {
+  scenarios.run(
+    main,
+    autostart: false,
+    files: [
+      ("monday", "GET ann\nGET bob\nPUT ann\n"),
+      ("tuesday", "GET bob\nGET cy\n"),
+      ("empty", ""),
+    ],
+    scene,
+  )
+}
+
+// With so few keys among so many registers, the count is exact and its error rounds to zero.
+fn counted(count: Int, stderr: Str = "") -> CommandResult {
+  CommandResult { stdout: "count: {count}\nstandard error: 0.0\n", stderr }
+}
+
+fn refused(message: Str) -> CommandResult {
+  CommandResult { exit_code: 2, stderr: "uniques: {message}\n" }
+}
+
+test "a key counts once, in however many files" with scenarios {
+  with_tool(() => {
+    expect run_command("-f 2 monday") == counted(2)
+    expect run_command("-f 2 monday tuesday monday") == counted(3)
+    expect run_command("-f 2 -j 1 monday tuesday") == counted(3)
+    expect run_command("-f 1 tuesday") == counted(1)
+    expect run_command("-f 1 empty") == counted(0)
+    expect run_command("-f 2 monday -", input: "GET ann\nGET di\n") == counted(3)
+    expect run_command("-f 1 --format tsv -", input: "a b\t1\na c\t2\n") == counted(2)
+  })
+}
+
+test "the report has the count and the square root of its variance" {
+  expect report(Estimate { count: 1234.6, variance: 152.0 })
+    == "count: 1235\nstandard error: 12.3\n"
+}
+
+test "lines with no key are reported" with scenarios {
+  with_tool(() => {
+    expect run_command("-f 2 monday -", input: "GET ann\nGET\n\nPUT\n")
+      == counted(2, "uniques: -: skipped 2 lines with no key, starting at line 2\n")
+  })
+}
+
+test "there's no count if a file can't be read" with scenarios {
+  with_tool(() => {
+    write_file("old.gz", [0x1f, 0x8b, 8])
+    expect run_command("-f 2 monday friday") == refused("friday: no such file or folder")
+    expect run_command("-f 2 monday old.gz")
+      == refused("old.gz: it's compressed, so unpack it first")
+  })
+}
+
+test "a wrong command line is refused" with scenarios {
+  (arguments, complaint) = each(
+    ("monday", "--field"),
+    ("-f 2", "at least one FILE"),
+    ("-f 0 monday", "column number"),
+    ("-f user monday", "column number"),
+    ("-f 2 -p 3 monday", "4 to 24"),
+    ("-f 2 -p 25 monday", "4 to 24"),
+    ("-f 2 -j 0 monday", "--threads"),
+    ("-f 2 - -", "only be read once"),
+  )
+
+  with_tool(() => {
+    outcome = run_command(arguments)
+    expect outcome.exit_code == 2 and outcome.stdout == ""
+    expect outcome.stderr.contains(complaint)
+  })
+}

@@ -1,15 +1,16 @@
 // Finds the keys in a log file. Only one record is in memory at a time.
 import io
+import json
 
 pub type Column = Int where it >= 1
 
 // Where each record has its key.
-pub type Field = word(Column) | between_tabs(Column)
+pub type Field = word(Column) | between_tabs(Column) | json_member(Text)
 
 // The lines of one file that were passed over for one reason.
 pub data Skipped { lines: Int = 0, first_line: Int = 0 }
 
-pub data Summary { keyless: Skipped = Skipped {} }
+pub data Summary { keyless: Skipped = Skipped {}, malformed: Skipped = Skipped {} }
 
 fn Skipped.add(edit self, line_number: Int) {
   if @lines == 0 { @first_line = line_number }
@@ -41,21 +42,59 @@ pub fn each_key(take input: io.Reader, field: Field, found: fn([u8])) -> Summary
     fail Unusable.compressed
   }
 
+  match field {
+    :word(column) => each_record(input, line => pass_on(line.words().get(column - 1), found))
+    :between_tabs(column) =>
+      each_record(input, line => pass_on(line.split('\t').get(column - 1), found))
+    :json_member(name) => each_record(input, line => pass_on_member(line, name, found))
+  }
+}
+
+type Outcome = keyed | keyless | malformed
+
+fn pass_on(key: [u8]?, found: fn([u8])) -> Outcome {
+  bytes = key else return :keyless
+  if bytes.is_empty() { return :keyless }
+  found(bytes)
+  :keyed
+}
+
+// Reads a format that has a record on each line.
+fn each_record(take input: io.Reader, handle: fn([u8]) -> Outcome) -> Summary {
   var summary = Summary {}, line_number = 0
   input.each_line(line => {
     line_number += 1
-    if line.trim().is_empty() { return }
-    key = match field {
-      :word(column) => line.words().get(column - 1)
-      :between_tabs(column) => line.split('\t').get(column - 1)
-    }
-
-    if key is some(bytes) and not bytes.is_empty() {
-      found(bytes)
-    } else {
-      summary.keyless.add(line_number)
-    }
+    if not line.trim().is_empty() { summary.note(handle(line), line_number) }
   })
 
   summary
+}
+
+fn Summary.note(edit self, outcome: Outcome, line_number: Int) {
+  match outcome {
+    :keyed => {}
+    :keyless => @keyless.add(line_number)
+    :malformed => @malformed.add(line_number)
+  }
+}
+
+// Some loggers repeat a name in a record. Its last value is the one that's used.
+const json_options = json.Options { allow_duplicates: true, keep_deeper_raw: true }
+
+fn pass_on_member(line: [u8], name: Str, found: fn([u8])) -> Outcome {
+  record = json.parse_with(line, json_options) catch json.Error(_) { return :malformed }
+  if record.root().value() is not :object(_) { return :malformed }
+  match find_member(record.root(), name).value() {
+    :text(key) | :number(key) => pass_on(key.bytes, found)
+    :bool(key) => pass_on("{key}".bytes, found)
+    :missing | :null | :list(_) | :object(_) | :raw => :keyless
+  }
+}
+
+// "user.id" is the member of that name, or if there's none, the "id" inside "user".
+fn find_member(record: json.Node, name: Str) -> json.Node {
+  if record.get(name) is some(member) { return member }
+  var node = record
+  for step in name.split('.') { node = node.at(step) }
+  node
 }

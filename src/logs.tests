@@ -30,3 +30,25 @@ test "an empty file has no keys" { expect scan("", :word(1)) == ([], Summary {})
 test "a compressed file is refused" {
   expect scan([0x1f, 0x8b, 8, 0, 'a', '\n'], :word(1)) fails Unusable.compressed
 }
+
+test "a JSON key is the same however it's written" {
+  lines = [`{"id":"42"}`, `{ "x": [1], "id": 42 }`, `{"id":"\u0034\u0032"}`, `{"id":1,"id":42}`]
+  expect scan(lines.join("\n"), :json_member("id")) == (["42", "42", "42", "42"], Summary {})
+}
+
+test "a JSON number isn't rounded" {
+  expect scan(`{"id":12345678901234567891}`, :json_member("id")).0 == ["12345678901234567891"]
+}
+
+test "dots lead inside JSON objects" {
+  lines = [`{"user":{"id":"ann"}}`, `{"user.id":"bob","user":{"id":"cy"}}`, `{"user":{"id":true}}`]
+  expect scan(lines.join("\n"), :json_member("user.id")) == (["ann", "bob", "true"], Summary {})
+}
+
+test "JSON records with no key are told apart from lines that aren't records" {
+  lines = [`{}`, `{"id":null}`, `{"id":""}`, `{"id":[1]}`, `{"id":"a`, `[1]`, `{"id":"b"}`]
+  (keys, summary) = scan(lines.join("\n"), :json_member("id"))
+  expect keys == ["b"]
+  expect summary.keyless == Skipped { lines: 4, first_line: 1 }
+  expect summary.malformed == Skipped { lines: 2, first_line: 5 }
+}

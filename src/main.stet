@@ -3,14 +3,14 @@ import cli
 import cores
 import io
 import ./feeding { Input }
-import ./logs { Field, Summary }
+import ./logs { Field, Skipped }
 import ./sketch { Estimate, Secret, Sketch }
 import ./slot { Precision }
 
 // Estimates how many distinct keys there are in log files. A FILE of - is standard input.
 data Options {
   files: List<cli.FileOrDash>,
-  field: Text,                // the key's column number, counting from 1
+  field: Text,                // the key's column number from 1, or its name in jsonl
   format: Format = :words,    // how a record is divided into fields
   precision: Precision = 14,  // use 2^N registers
   threads: Threads?,          // read at most N files at once (default: one for each core)
@@ -26,7 +26,7 @@ Options is cli.Cli {
   threads as "-j --threads N"
 }
 
-type Format = words | tsv
+type Format = words | tsv | jsonl
 type Threads = Int where it >= 1
 
 // The run can't go on, and this is why.
@@ -36,6 +36,7 @@ fn parse_field(format: Format, field: Str) -> Field {
   match format {
     :words => :word(parse_column(field))
     :tsv => :between_tabs(parse_column(field))
+    :jsonl => :json_member(field)
   }
 }
 
@@ -53,12 +54,10 @@ fn new_secret() -> Secret {
 
 fn warn(message: Str) { io.print_error("uniques: {message}") }
 
-fn warn_of_skipped_lines(name: Str, summary: Summary) {
-  keyless = summary.keyless
-  if keyless.lines > 0 {
-    lines = keyless.lines.with_noun("line", "lines")
-    warn("{name}: skipped {lines} with no key, starting at line {keyless.first_line}")
-  }
+fn warn_of_skipped(input: Input, skipped: Skipped, kind: Str) {
+  if skipped.lines == 0 { return }
+  lines = skipped.lines.with_noun("{kind} line", "{kind} lines")
+  warn("{input.name}: skipped {lines}, starting at line {skipped.first_line}")
 }
 
 fn report(estimate: Estimate) -> Text {
@@ -70,9 +69,15 @@ fn run(options: Options) -> u8 {
   field = parse_field(options.format, options.field)
   inputs = options.files.map(file => Input { name: file.text(), path: file.path() })
   (fed, summaries) = feeding.feed_logs(Sketch.new(new_secret(), options.precision), inputs, field)
-  for index, summary in summaries { warn_of_skipped_lines(inputs[index].name, summary) }
+  for index, summary in summaries {
+    warn_of_skipped(inputs[index], summary.keyless, "keyless")
+    warn_of_skipped(inputs[index], summary.malformed, "malformed")
+  }
+
   io.write_stdout(report(fed.estimate))
-  0
+
+  // A malformed line may have had a key that's missing from the count.
+  if summaries.any(summary => summary.malformed.lines > 0) { 1 } else { 0 }
 }
 
 fn main() -> u8 {

@@ -43,7 +43,16 @@ test "the report has the count and the square root of its variance" {
 test "lines with no key are reported" with scenarios {
   with_tool(() => {
     expect run_command("-f 2 monday -", input: "GET ann\nGET\n\nPUT\n")
-      == counted(2, "uniques: -: skipped 2 lines with no key, starting at line 2\n")
+      == counted(2, "uniques: -: skipped 2 keyless lines, starting at line 2\n")
+  })
+}
+
+test "a malformed line is reported, and the count comes with exit code 1" with scenarios {
+  with_tool(() => {
+    write_file("cut", [`{"id":1}`, `{"id":2}`, `{"id":`].join("\n"))
+    warning = "uniques: cut: skipped 1 malformed line, starting at line 3\n"
+    expect run_command("-f id --format jsonl cut")
+      == CommandResult { ..counted(2, warning), exit_code: 1 }
   })
 }
 

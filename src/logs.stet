@@ -1,11 +1,13 @@
 // Finds the keys in a log file. Only one record is in memory at a time.
+import csv
 import io
 import json
+import system
 
 pub type Column = Int where it >= 1
 
 // Where each record has its key.
-pub type Field = word(Column) | between_tabs(Column) | json_member(Text)
+pub type Field = word(Column) | between_tabs(Column) | json_member(Text) | csv_column(Text)
 
 // The lines of one file that were passed over for one reason.
 pub data Skipped { lines: Int = 0, first_line: Int = 0 }
@@ -17,12 +19,14 @@ fn Skipped.add(edit self, line_number: Int) {
   @lines += 1
 }
 
-pub type Unusable = compressed
+pub type Unusable = compressed | bad_header | no_such_column
 
 pub Unusable is Shown {
   fn text(self) -> LogLine {
     match self {
       :compressed => "it's compressed, so unpack it first"
+      :bad_header => "its header isn't valid CSV, or repeats a name"
+      :no_such_column => "its header doesn't have that field"
     }
   }
 }
@@ -47,6 +51,7 @@ pub fn each_key(take input: io.Reader, field: Field, found: fn([u8])) -> Summary
     :between_tabs(column) =>
       each_record(input, line => pass_on(line.split('\t').get(column - 1), found))
     :json_member(name) => each_record(input, line => pass_on_member(line, name, found))
+    :csv_column(name) => each_csv_key(input, name, found)
   }
 }
 
@@ -97,4 +102,36 @@ fn find_member(record: json.Node, name: Str) -> json.Node {
   var node = record
   for step in name.split('.') { node = node.at(step) }
   node
+}
+
+// A quoted cell can hold line breaks, so a row that's skipped may be several lines.
+fn each_csv_key(take input: io.Reader, name: Str, found: fn([u8])) -> Summary {
+  var rows = csv.named_line_reader(',')
+  rows.max_row_bytes = system.no_limit
+  var summary = Summary {}, line_number = 0, row_start = 0, column: Int? = none
+  input.each_line(line => {
+    line_number += 1
+    if not rows.is_mid_row() {
+      if line.trim().is_empty() { return }
+      row_start = line_number
+    }
+
+    parsed = rows.add_line(line)
+    if rows.is_mid_row() { return }
+    index = column else {
+      if parsed is :invalid(_) { fail Unusable.bad_header }
+      column = rows.names.find_where(header => header == name) else fail Unusable.no_such_column
+      return
+    }
+
+    outcome = if parsed is :row { pass_on(rows.row[index].bytes, found) } else { Outcome.malformed }
+    for number in row_start..=line_number { summary.note(outcome, number) }
+  })
+
+  if rows.is_mid_row() {
+    if column is none { fail Unusable.bad_header }
+    for number in row_start..=line_number { summary.note(:malformed, number) }
+  }
+
+  summary
 }

@@ -52,3 +52,52 @@ test "JSON records with no key are told apart from lines that aren't records" {
   expect summary.keyless == Skipped { lines: 4, first_line: 1 }
   expect summary.malformed == Skipped { lines: 2, first_line: 5 }
 }
+
+test "a CSV key is found by its header, and loses its quotes" {
+  text = "\nn,term\r\n1,hat\r\n2,\"hat\"\r\n\r\n3,\"a,\"\"b\"\"\n\nc\"\r\n"
+  expect scan(text, :csv_column("term")) == (["hat", "hat", "a,\"b\"\n\nc"], Summary {})
+}
+
+test "every line of a bad CSV row is counted as skipped" {
+  text = "n,term\n1,\n2\n3,a,b\n4,hat\n5,\"cut\n6,\"x\" y\n7,cap\n8,\"open\n9,lost\n"
+  (keys, summary) = scan(text, :csv_column("term"))
+  expect keys == ["hat", "cap"]
+  expect summary.keyless == Skipped { lines: 1, first_line: 2 }
+  expect summary.malformed == Skipped { lines: 6, first_line: 3 }
+}
+
+test "a CSV file needs a header that has the field, unless it's empty" {
+  expect scan("", :csv_column("term")) == ([], Summary {})
+  expect scan("n,word\n", :csv_column("term")) fails Unusable.no_such_column
+  expect scan("term,term\na,b\n", :csv_column("term")) fails Unusable.bad_header
+  expect scan("term,\"n\na,b\n", :csv_column("term")) fails Unusable.bad_header
+}
+
+test "whatever text is written as a key is read back" (keys: List<Text>) {
+  expected = keys.filter(key => not key.is_empty())
+  var writer = csv.Writer.for_programs(',')
+  writer.write_row(["n", "key"])
+  for key in keys { writer.write_row(["1", key]) }
+
+  // A line break inside a cell is read as LF, however the file ends its lines.
+  expect scan(writer.take_text(), :csv_column("key")).0
+    == expected.map(key => key.replace("\r\n", "\n"))
+
+  lines = keys.map(key => json.object().text("key", key).finish())
+  expect scan(lines.join("\n"), :json_member("key")).0 == expected
+}
+
+table Piece | bytes: Str {
+  letter    | "k"
+  comma     | ","
+  quote     | "\""
+  space     | " "
+  lf        | "\n"
+  cr        | "\r"
+}
+
+test "no damage to CSV loses every key without a report" (pieces: List<Piece>) {
+  rows = pieces.map(piece => piece.bytes).join("")
+  (keys, summary) = scan("k,n\n{rows}", :csv_column("k"))
+  expect (keys.is_empty() and summary == Summary {}) == rows.trim().is_empty()
+}

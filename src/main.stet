@@ -10,7 +10,7 @@ import ./slot { Precision }
 // Estimates how many distinct keys there are in log files. A FILE of - is standard input.
 data Options {
   files: List<cli.FileOrDash>,
-  field: Text,                // the key's column number from 1, or its name in jsonl
+  field: Text,                // the key's column number from 1, or its name in csv and jsonl
   format: Format = :words,    // how a record is divided into fields
   precision: Precision = 14,  // use 2^N registers
   threads: Threads?,          // read at most N files at once (default: one for each core)
@@ -26,7 +26,7 @@ Options is cli.Cli {
   threads as "-j --threads N"
 }
 
-type Format = words | tsv | jsonl
+type Format = words | tsv | csv | jsonl
 type Threads = Int where it >= 1
 
 // The run can't go on, and this is why.
@@ -36,6 +36,7 @@ fn parse_field(format: Format, field: Str) -> Field {
   match format {
     :words => :word(parse_column(field))
     :tsv => :between_tabs(parse_column(field))
+    :csv => :csv_column(field)
     :jsonl => :json_member(field)
   }
 }

@@ -56,6 +56,16 @@ test "a malformed line is reported, and the count comes with exit code 1" with s
   })
 }
 
+test "each CSV file has its own header" with scenarios {
+  with_tool(() => {
+    write_file("a.csv", "user,page\nann,1\nbob,1\n")
+    write_file("b.csv", "page,user\n1,bob\n1,cy\n")
+    expect run_command("-f user --format csv a.csv b.csv") == counted(3)
+    expect run_command("-f user --format csv a.csv monday")
+      == refused("monday: its header doesn't have that field")
+  })
+}
+
 test "there's no count if a file can't be read" with scenarios {
   with_tool(() => {
     write_file("old.gz", [0x1f, 0x8b, 8])

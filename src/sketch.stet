@@ -21,6 +21,7 @@ pub type Sketch {
   raising_hashes: i128,
 }
   claim @registers.size == slot.register_count(@precision)
+  claim every register in @registers { register <= slot.width(@precision) }
   claim @raising_hashes == hashes_that_raise(@registers, @precision)
 
 spec fn hashes_that_raise(registers: [u8], precision: Precision) -> Int {
@@ -37,6 +38,20 @@ pub fn Sketch.new(secret: Secret, precision: Precision) -> Sketch {
   registers = List.filled(slot.register_count(precision), u8(0))
   raising_hashes = count_raising_hashes(registers, precision)
   Sketch { secret, precision, registers, estimate: Estimate {}, raising_hashes }
+}
+
+// Puts a sketch back together from its parts. Returns none if the registers don't fit the
+// precision.
+pub fn Sketch.restore(
+  secret: Secret,
+  precision: Precision,
+  take registers: List<u8>,
+  estimate: Estimate,
+) -> Sketch? {
+  if registers.size != slot.register_count(precision) { return none }
+  if registers.any(register => register > slot.width(precision)) { return none }
+  raising_hashes = count_raising_hashes(registers, precision)
+  Sketch { secret, precision, registers, estimate, raising_hashes }
 }
 
 fn count_raising_hashes(registers: [u8], precision: Precision) -> i128 {

@@ -3,6 +3,7 @@ import csv
 import io
 import json
 import system
+import ./saving
 
 pub type Column = Int where it >= 1
 
@@ -19,12 +20,13 @@ fn Skipped.add(edit self, line_number: Int) {
   @lines += 1
 }
 
-pub type Unusable = compressed | bad_header | no_such_column
+pub type Unusable = compressed | sketch | bad_header | no_such_column
 
 pub Unusable is Shown {
   fn text(self) -> LogLine {
     match self {
       :compressed => "it's compressed, so unpack it first"
+      :sketch => "it's a saved sketch, and not a log"
       :bad_header => "its header isn't valid CSV, or repeats a name"
       :no_such_column => "its header doesn't have that field"
     }
@@ -41,7 +43,8 @@ const compressed_starts: List<List<u8>> = [
 
 // Passes the key of each record to `found`, in order. Blank lines aren't records.
 pub fn each_key(take input: io.Reader, field: Field, found: fn([u8])) -> Summary {
-  _ = input.fill(8)
+  _ = input.fill(saving.signature.size)  // That's the longest start that's tested for.
+  if input.buffered().starts_with(saving.signature) { fail Unusable.sketch }
   if compressed_starts.any(start => input.buffered().starts_with(start)) {
     fail Unusable.compressed
   }

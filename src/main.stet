@@ -5,18 +5,22 @@ import io
 import ./feeding { Input }
 import ./logs { Field, Skipped }
 import ./sketch { Estimate, Secret, Sketch }
+import ./sketch_file { SketchFile }
 import ./slot { Precision }
 
 // Estimates how many distinct keys there are in log files. A FILE of - is standard input.
 data Options {
   files: List<cli.FileOrDash>,
-  field: Text,                // the key's column number from 1, or its name in csv and jsonl
-  format: Format = :words,    // how a record is divided into fields
-  precision: Precision = 14,  // use 2^N registers
-  threads: Threads?,          // read at most N files at once (default: one for each core)
+  field: Text?,             // the key's column number from 1, or its name in csv and jsonl
+  format: Format = :words,  // how a record is divided into fields
+  precision: Precision?,    // use 2^N registers (default: 14)
+  threads: Threads?,        // read at most N files at once (default: one for each core)
+  save: cli.File?,          // save the sketch in a new file
+  resume: cli.File?,        // add to a saved sketch, or with no FILE, just print its count
 }
-  where not files.is_empty(), "name at least one FILE",
-    files.count(file => file.text() == "-") <= 1, "standard input can only be read once"
+  where not files.is_empty() or resume is not none, "name at least one FILE",
+    files.count(file => file.text() == "-") <= 1, "standard input can only be read once",
+    save is none or resume is none, "--resume saves to its own file, so leave out --save"
 
 Options is cli.Cli {
   files as "FILE"
@@ -24,7 +28,11 @@ Options is cli.Cli {
   format as "--format"
   precision as "-p --precision N"
   threads as "-j --threads N"
+  save as "--save SKETCH"
+  resume as "--resume SKETCH"
 }
+
+const default_precision = 14
 
 type Format = words | tsv | csv | jsonl
 type Threads = Int where it >= 1
@@ -65,11 +73,41 @@ fn report(estimate: Estimate) -> Text {
   "count: {estimate.count.to_fixed(0)}\nstandard error: {estimate.standard_error().to_fixed(1)}\n"
 }
 
+fn check_precision(saved: Sketch, wanted: Precision?) {
+  if wanted is some(precision) and precision != saved.precision {
+    fail Refusal { message: "the sketch's precision is {saved.precision}, and can't be changed" }
+  }
+}
+
+// Returns the sketch to start from, and the file to save it in afterward.
+fn open_sketch(options: Options) -> (Sketch, SketchFile?) {
+  if options.resume is some(named) {
+    (file, saved) = sketch_file.resume(named.text(), named.path())
+    check_precision(saved, options.precision)
+    return (saved, file)
+  }
+
+  fresh = Sketch.new(new_secret(), options.precision else default_precision)
+  named = options.save else return (fresh, none)
+  (fresh, sketch_file.prepare_new(named.text(), named.path()))
+}
+
 fn run(options: Options) -> u8 {
+  if options.files.is_empty() and options.resume is some(named) {
+    saved = sketch_file.load(named.text(), named.path())
+    check_precision(saved, options.precision)
+    io.write_stdout(report(saved.estimate))
+    return 0
+  }
+
   if options.threads is some(threads) { cores.at_most(threads) }
-  field = parse_field(options.format, options.field)
+  field_name = options.field else fail Refusal { message: "--field is needed" }
+  field = parse_field(options.format, field_name)
   inputs = options.files.map(file => Input { name: file.text(), path: file.path() })
-  (fed, summaries) = feeding.feed_logs(Sketch.new(new_secret(), options.precision), inputs, field)
+  (start, destination) = open_sketch(options)
+  (fed, summaries) = feeding.feed_logs(start, inputs, field)
+  if destination is some(file) { file.save(fed) }
+
   for index, summary in summaries {
     warn_of_skipped(inputs[index], summary.keyless, "keyless")
     warn_of_skipped(inputs[index], summary.malformed, "malformed")
@@ -87,6 +125,7 @@ fn main() -> u8 {
     warn(match e {
       Refusal(refusal) => refusal.message
       feeding.UnusableInput(input) => "{input.name}: {input.reason}"
+      sketch_file.Error(file) => "{file.name}: {sketch_file.describe(file.problem)}"
       io.Error(failure) => failure.unquoted()
     })
 

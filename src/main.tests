@@ -1,5 +1,7 @@
 // These tests run the real main on a simulated machine.
-import server/scenarios { CommandResult, run_command, write_file }
+import server/scenarios {
+  CommandResult, check_all_or_nothing, check_concurrent, read_file_bytes, run_command, write_file,
+}
 
 fn with_tool(scene: fn()) {
   scenarios.run(
@@ -84,6 +86,7 @@ test "a wrong command line is refused" with scenarios {
     ("-f 2 -p 3 monday", "4 to 24"),
     ("-f 2 -p 25 monday", "4 to 24"),
     ("-f 2 -j 0 monday", "--threads"),
+    ("-f 2 --save a --resume b monday", "leave out --save"),
     ("-f 2 - -", "only be read once"),
   )
 
@@ -91,5 +94,72 @@ test "a wrong command line is refused" with scenarios {
     outcome = run_command(arguments)
     expect outcome.exit_code == 2 and outcome.stdout == ""
     expect outcome.stderr.contains(complaint)
+  })
+}
+
+test "a later run resumes from the saved sketch" with scenarios {
+  with_tool(() => {
+    expect run_command("-f 2 -p 16 --save s monday") == counted(2)
+    expect run_command("-f 2 --resume s tuesday") == counted(3)
+    expect run_command("--resume s -p 16") == counted(3)
+
+    saved = read_file_bytes("s")
+    expect run_command("-f 2 --resume s tuesday monday") == counted(3)
+    expect read_file_bytes("s") == saved
+  })
+}
+
+test "each new sketch has a secret of its own" with scenarios {
+  with_tool(() => {
+    expect run_command("-f 1 --save a empty") == counted(0)
+    expect run_command("-f 1 --save b empty") == counted(0)
+    expect read_file_bytes("a") != read_file_bytes("b")
+  })
+}
+
+test "a run that's refused changes no file" with scenarios {
+  (arguments, message) = each(
+    ("--save s tuesday", "s: it already exists. To add to a sketch, use --resume"),
+    ("--save monday tuesday", "monday: it already exists. To add to a sketch, use --resume"),
+    ("--save t friday", "friday: no such file or folder"),
+    ("--save nowhere/t friday", "nowhere/t: no such file or folder"),
+    ("--resume t tuesday", "t: there's no such sketch. To start one, use --save"),
+    ("--resume monday tuesday", "monday: it isn't a sketch, or it's damaged"),
+    ("--resume monday", "monday: it isn't a sketch, or it's damaged"),
+    ("--resume s -p 10 tuesday", "the sketch's precision is 14, and can't be changed"),
+    ("--resume s -p 10", "the sketch's precision is 14, and can't be changed"),
+    ("--resume s tuesday friday", "friday: no such file or folder"),
+    ("--resume s tuesday s", "s: it's a saved sketch, and not a log"),
+  )
+
+  with_tool(() => {
+    expect run_command("-f 2 --save s monday") == counted(2)
+    before = ["s", "t", "monday"].map(name => read_file_bytes(name))
+    expect run_command("-f 2 {arguments}") == refused(message)
+    expect ["s", "t", "monday"].map(name => read_file_bytes(name)) == before
+  })
+}
+
+test "whatever fails, a resumed sketch is the old one or the new one" with scenarios {
+  with_tool(() => {
+    expect run_command("-f 2 --save s monday") == counted(2)
+    check_all_or_nothing("-f 2 --resume s tuesday")
+  })
+}
+
+test "whatever fails, a new sketch is whole or missing" with scenarios {
+  with_tool(() => check_all_or_nothing("-f 2 --save s monday", reads: ["--resume s"]))
+}
+
+test "two runs at once on one sketch act as if one ran after the other" with scenarios {
+  (first, second) = each(
+    ("-f 2 --resume s tuesday", "-f 1 --resume s monday"),
+    ("-f 2 --resume s tuesday", "--resume s"),
+    ("-f 2 --save t monday", "-f 1 --save t tuesday"),
+  )
+
+  with_tool(() => {
+    expect run_command("-f 2 --save s monday") == counted(2)
+    check_concurrent(first, second, reads: ["--resume s", "--resume t"], busy: ["another run"])
   })
 }

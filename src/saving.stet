@@ -4,7 +4,7 @@ import crc
 import ./sketch { Estimate, Secret, Sketch }
 import ./slot { Precision }
 
-const signature = "uniques sketch\n"
+pub const signature = "uniques sketch\n"
 const checksum_size = 4
 
 data Saved { secret: Secret, precision: Precision, registers: List<u8>, estimate: Estimate }

@@ -1,0 +1,61 @@
+// Loads and saves the sketch's file. It holds the secret, so only its owner may read it.
+import io
+import ./saving
+import ./sketch { Sketch }
+import ./slot
+
+pub type Problem = exists | missing | not_a_sketch | changed
+
+pub data Error { name: Text, problem: Problem }
+
+pub table describe(problem: Problem) -> Str {
+  :exists       => "it already exists. To add to a sketch, use --resume"
+  :missing      => "there's no such sketch. To start one, use --save"
+  :not_a_sketch => "it isn't a sketch, or it's damaged"
+  :changed      => "another run saved it first, so nothing was saved. Run this again"
+}
+
+// Twice the size of the largest sketch, so that a log that's named by mistake isn't read in whole.
+const max_bytes = 2 * slot.register_count(24)
+
+// A file that this run will write, and what it had when the run began.
+pub type SketchFile { name: Text, path: Path, contents: List<u8>? }
+
+data Peeked { contents: List<u8>? }
+
+// Begins an update and abandons it. Unlike a plain read, that fails if the folder is missing or
+// can't be written, which is better found before the logs are read than after.
+fn peek(name: Str, path: Path) -> SketchFile {
+  io.update_private(path, max_bytes, contents => fail Peeked { contents }) catch Peeked(peeked) {
+    return SketchFile { name, path, contents: peeked.contents }
+  }
+
+  panic("the update always fails")
+}
+
+pub fn prepare_new(name: Str, path: Path) -> SketchFile {
+  if io.exists(path) { fail Error { name, problem: :exists } }
+  SketchFile { ..peek(name, path), contents: none }
+}
+
+pub fn resume(name: Str, path: Path) -> (SketchFile, Sketch) {
+  file = peek(name, path)
+  contents = file.contents else fail Error { name, problem: :missing }
+  loaded = decode(name, contents)
+  (file, loaded)
+}
+
+pub fn load(name: Str, path: Path) -> Sketch { decode(name, io.read(path, max_bytes)) }
+
+fn decode(name: Str, contents: [u8]) -> Sketch {
+  saving.decode(contents) else fail Error { name, problem: :not_a_sketch }
+}
+
+// Two running counts can't be merged, so of two runs that began from one file, only the first to
+// finish may save.
+pub fn SketchFile.save(self, fed: Sketch) {
+  io.update_private(@path, max_bytes, contents => {
+    if contents != @contents { fail Error { name: @name, problem: :changed } }
+    saving.encode(fed)
+  })
+}

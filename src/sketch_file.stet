@@ -26,8 +26,11 @@ data Peeked { contents: List<u8>? }
 // Begins an update and abandons it. Unlike a plain read, that fails if the folder is missing or
 // can't be written, which is better found before the logs are read than after.
 fn peek(name: Str, path: Path) -> SketchFile {
-  io.update_private(path, max_bytes, contents => fail Peeked { contents }) catch Peeked(peeked) {
-    return SketchFile { name, path, contents: peeked.contents }
+  io.update_private(path, max_bytes, contents => fail Peeked { contents }) catch e {
+    match e {
+      Peeked(peeked) => return SketchFile { name, path, contents: peeked.contents }
+      io.Error(failure) => fail_to_read(name, failure)
+    }
   }
 
   panic("the update always fails")
@@ -45,7 +48,15 @@ pub fn resume(name: Str, path: Path) -> (SketchFile, Sketch) {
   (file, loaded)
 }
 
-pub fn load(name: Str, path: Path) -> Sketch { decode(name, io.read(path, max_bytes)) }
+pub fn load(name: Str, path: Path) -> Sketch {
+  contents = io.read(path, max_bytes) catch failure { fail_to_read(name, failure) }
+  decode(name, contents)
+}
+
+fn fail_to_read(name: Str, failure: io.Error) -> never {
+  if failure.reason is :too_large { fail Error { name, problem: :not_a_sketch } }
+  fail failure
+}
 
 fn decode(name: Str, contents: [u8]) -> Sketch {
   saving.decode(contents) else fail Error { name, problem: :not_a_sketch }

@@ -1,0 +1,47 @@
+#!/bin/sh
+# Runs the built program, $PROGRAM, on real threads, pipes and files. It starts in an empty folder.
+set -eu
+
+fail() {
+  echo "$1"
+  exit 1
+}
+
+# Checks the report in the file out against the true count, and its relative standard error against
+# a ceiling. The secret is random, but six standard errors are exceeded twice in a billion runs.
+expect_near() {
+  awk -v truth="$1" -v ceiling="$2" '
+    /^count: / { count = $2 }
+    /^standard error: / { error = $3 }
+    END { exit !(error > 0 && error < ceiling * truth && (count - truth) ^ 2 < (6 * error) ^ 2) }
+  ' out || fail "expected a count near $1, but got: $(cat out)"
+}
+
+# Eight logs of a million lines, each of which shares half of its keys with the next.
+for day in 0 1 2 3 4 5 6 7; do
+  seq $((day * 500000)) $((day * 500000 + 999999)) | sed 's/^/GET user/' > "$day.log"
+done
+
+"$PROGRAM" -f 2 ./*.log > out
+expect_near 4500000 0.007
+
+# The largest sketch, begun from a pipe and a file.
+cat 0.log 1.log | "$PROGRAM" -f 2 -p 24 --save sketch - 2.log > out
+expect_near 2000000 0.0002
+"$PROGRAM" -f 2 --resume sketch ./*.log > out
+expect_near 4500000 0.0002
+[ "$(ls -l sketch | cut -c 1-10)" = "-rw-------" ] || fail "others can read the secret"
+
+# Keys that have been seen change nothing, down to the last bit.
+cp sketch before
+"$PROGRAM" -f 2 --resume sketch 7.log 3.log 0.log 5.log > again
+cmp out again
+cmp before sketch
+
+# A log that's larger than any sketch is named as one by mistake.
+cat 0.log 1.log 2.log > large
+for logs in "" 0.log; do
+  code=0
+  "$PROGRAM" -f 2 --resume large $logs 2> err || code=$?
+  [ "$code" = 2 ] && grep -q "isn't a sketch" err || fail "a log was taken for a sketch: $(cat err)"
+done

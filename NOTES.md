@@ -12,3 +12,15 @@
 5. Threads give a result that feeding the same keys one at a time, in some order, would give.
 6. A resumed sketch carries on exactly where it stopped, and a failed, killed or simultaneous run never loses what was saved.
 7. A count never looks complete when some of the input couldn't be read.
+
+## Other rules
+- Keys are compared byte for byte, with no trimming or change of case. CSV quotes and JSON escapes are undone first, and a CR LF inside a CSV cell is read as LF.
+- A JSON number is a key as it's written, so `42` and `"42"` are one key, and `42.0` is another. `true` and `false` are keys too. If a record repeats a name, its last value is used.
+- A field that's missing or empty, or is a JSON null, list or object, is no key. That's reported, but the exit code stays 0. Blank lines are ignored.
+- A line is malformed if it isn't a JSON object, or if it's in a CSV row that's invalid or has the wrong number of cells. Both formats have to be UTF-8. The sketch is still saved.
+- A run fails, and saves nothing, if any input can't be read, begins as a compressed file or a saved sketch does, or is CSV whose header is invalid or lacks the field.
+- Records have no size limit. Each thread holds one in memory, which after an unclosed CSV quote may be the rest of the file.
+- `--save` never replaces a file, and `--resume` never starts a new sketch. They can't be given together.
+- A sketch keeps its secret and its precision, and only its owner may read its file. It doesn't keep the field or the format, since those may change from one log to the next.
+- If two runs add to one sketch at once, the one that finishes second fails and has to be run again, because running counts can't be merged.
+- The sketch is saved before the count is printed. Repeating a run is always safe.

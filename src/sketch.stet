@@ -1,4 +1,6 @@
 // A HyperLogLog with a running count, known as the martingale or HIP estimator.
+must only panic explicitly
+
 import siphash
 import ./slot { Precision, Slot }
 
@@ -104,7 +106,8 @@ pub fn Sketch.feed(edit self, hash: u64) {
   @estimate.variance += (1.0 - chance) / (chance * chance)
 
   @registers[index] = rank
-  @raising_hashes -= slot.hashes_above(register, @precision) - slot.hashes_above(rank, @precision)
+  @raising_hashes -= slot.hashes_above(register, @precision)
+  @raising_hashes += slot.hashes_above(rank, @precision)
 }
 
 // A key that was fed once changes nothing when it comes again, whatever was fed in between.

@@ -76,14 +76,23 @@ test "one log is fed in order, wherever its last batch ends" {
   expect fed == feed_in_order(keys)
 }
 
-test "threads lose no key, and feeding their keys again changes nothing" {
-  inputs = [save_log(0, 3000), save_log(2000, 5000), save_log(2500, 6000)]
+fn check_overlapping_logs(keys_each: Int) {
+  half = keys_each / 2
+  inputs = [0, half, 2 * half].map(from => save_log(from, from + keys_each))
+  expected = feed_in_order(2 * half + keys_each)
   simulate(only: [], () => {
     (fed, _) = feed_logs(Sketch.new(secret, 12), inputs, :word(1))
-    expect fed.registers == feed_in_order(6000).registers
+    expect fed.registers == expected.registers
     expect feed_logs(fed, inputs, :word(1)).0 == fed
   })
 }
+
+// Short logs let the simulation try many more orders.
+test "threads lose no key, and feeding their keys again changes nothing" {
+  check_overlapping_logs(6)
+}
+
+test "that holds for logs of more than one batch" { check_overlapping_logs(3000) }
 
 test "a read that fails never leaves a count of part of the input" {
   inputs = [save_log(0, 40), save_log(40, 90)]

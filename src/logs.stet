@@ -34,20 +34,28 @@ pub Unusable is Shown {
 }
 
 // Rotated logs are often compressed, and their bytes would be counted as if they were keys.
-const compressed_starts: List<List<u8>> = [
-  [0x1f, 0x8b],                         // gzip
-  [0x28, 0xb5, 0x2f, 0xfd],             // Zstandard
-  [0xfd, '7', 'z', 'X', 'Z', 0],        // xz
-  ['B', 'Z', 'h', '9', '1', 'A', 'Y'],  // bzip2, at its default level
-]
+fn is_compressed(start: [u8]) -> Bool {
+  match start {
+    [0x1f, 0x8b, ..] => true                                  // gzip
+    [0x1f, 0x9d, ..] => true                                  // compress
+    [0x28, 0xb5, 0x2f, 0xfd, ..] => true                      // Zstandard
+    [0x50..=0x5f, 0x2a, 0x4d, 0x18, ..] => true               // a frame to skip, as from pzstd
+    [0x04, 0x22, 0x4d, 0x18, ..] => true                      // LZ4
+    [0x02, 0x21, 0x4c, 0x18, ..] => true                      // LZ4's older format
+    [0xfd, '7', 'z', 'X', 'Z', 0, ..] => true                 // xz
+    [0x5d, 0, 0, ..] => true                                  // lzma
+    ['B', 'Z', 'h', '1'..='9', '1', 'A', 'Y', ..] => true     // bzip2, at any level
+    ['B', 'Z', 'h', '1'..='9', 0x17, 0x72, 0x45, ..] => true  // bzip2, of an empty file
+    ['P', 'K', 3, 4, ..] => true                              // zip
+    else => false
+  }
+}
 
 // Passes the key of each record to `found`, in order. Blank lines aren't records.
 pub fn each_key(take input: io.Reader, field: Field, found: fn([u8])) -> Summary {
   _ = input.fill(saving.signature.size)  // That's the longest start that's tested for.
   if input.buffered().starts_with(saving.signature) { fail Unusable.sketch }
-  if compressed_starts.any(start => input.buffered().starts_with(start)) {
-    fail Unusable.compressed
-  }
+  if is_compressed(input.buffered()) { fail Unusable.compressed }
 
   match field {
     :word(column) => each_record(input, line => pass_on(line.words().get(column - 1), found))

@@ -1,4 +1,5 @@
-import system { FakeDisk }
+import codec
+import system { FakeDisk, FakeStdin }
 
 with Fs, Disk, FileInfo, FileControl = FakeDisk.new()
 
@@ -29,6 +30,46 @@ test "an empty file has no keys" { expect scan("", :word(1)) == ([], Summary {})
 
 test "a compressed file is refused" {
   expect scan([0x1f, 0x8b, 8, 0, 'a', '\n'], :word(1)) fails Unusable.compressed
+}
+
+const every_format: List<Field> = [:word(1), :between_tabs(1), :json_member("k"), :csv_column("k")]
+
+// How each kind of compressed file begins.
+table Packer  | start_in_hex: Str {
+  gzip        | "1f8b08000000000000034bcccbe30200"
+  compress    | "1f9d9061dcb85100"
+  zstd        | "28b52ffd0458210000616e6e0abeaa79"
+  pzstd       | "502a4d18040000001100000028b52ffd"
+  lz4         | "04224d186440a704000080616e6e0a00"
+  lz4_legacy  | "02214c180500000040616e6e0a"
+  xz          | "fd377a585a000004e6d6b44602002101"
+  lzma        | "5d00008000ffffffffffffffff00309b"
+  bzip2_fast  | "425a6831314159265359b9b520d50000"
+  bzip2_best  | "425a6839314159265359b9b520d50000"
+  bzip2_empty | "425a683917724538509000000000"
+  zip         | "504b0304140000000800481b275e45b1"
+}
+
+fn Packer.start(self) -> List<u8> { codec.from_hex(@start_in_hex) else panic("it's hex") }
+
+test "each kind of compressed file is refused, in every format" {
+  expect scan(each(Packer.all).start(), each(every_format)) fails Unusable.compressed
+}
+
+test "a refused start is noticed even if a pipe delivers it a byte at a time"
+    with Stdin = FakeStdin.new([]) {
+  (start, reason) = each(
+    (Packer.bzip2_fast.start(), Unusable.compressed),
+    (concat(["uniques sketch\n"]), Unusable.sketch),
+  )
+
+  for at, byte in start { Stdin.after(1s * (at + 1), [byte]) }
+  expect each_key(io.stdin(), :word(1), _ => {}) fails Unusable(found) and found == reason
+}
+
+test "a log that only resembles a refused start is read" {
+  word = each("BZh9", "BZh01AY", "PK", "P*M", "]", "(", "uniques")
+  expect scan("{word} sketches\n", :word(1)).0 == [word]
 }
 
 test "a JSON key is the same however it's written" {

@@ -11,7 +11,11 @@ const all_hashes = 18_446_744_073_709_551_616.0
 
 pub data Estimate { count: F64 = 0.0, variance: F64 = 0.0 }
 
-pub fn Estimate.standard_error(self) -> F64 { @variance.sqrt() }
+pub fn Estimate.standard_error(self) -> F64 {
+  claim identical(result, @variance.sqrt())
+
+  @variance.sqrt()
+}
 
 pub type Sketch {
   pub readonly secret: Secret,
@@ -25,6 +29,15 @@ pub type Sketch {
   claim @registers.size == slot.register_count(@precision)
   claim every register in @registers { register <= slot.width(@precision) }
   claim @raising_hashes == hashes_that_raise(@registers, @precision)
+  claim @raising_hashes <= 1 << 64
+
+  // No method forgets a key, or changes the estimate unless a register rises.
+  claim every method {
+    @secret == old @secret
+      and @precision == old @precision
+      and (every index, register in old @registers { @registers[index] >= register })
+      and (@registers != old @registers or identical(@estimate, old @estimate))
+  }
 
 spec fn hashes_that_raise(registers: [u8], precision: Precision) -> Int {
   registers.sum(register => slot.hashes_above(register, precision))
@@ -36,6 +49,7 @@ pub fn Sketch.new(secret: Secret, precision: Precision) -> Sketch {
   claim result.secret == secret and result.precision == precision
   claim result.estimate.count == 0.0 and result.estimate.variance == 0.0
   claim every register in result.registers { register == 0 }
+  claim result.raising_hashes == 1 << 64  // The first key is sure to be counted.
 
   registers = List.filled(slot.register_count(precision), u8(0))
   raising_hashes = count_raising_hashes(registers, precision)
@@ -58,6 +72,15 @@ pub fn Sketch.restore(
 
 fn count_raising_hashes(registers: [u8], precision: Precision) -> i128 {
   claim result == hashes_that_raise(registers, precision)
+  claim if registers.size == slot.register_count(precision) { result <= 1 << 64 }
+
+  proof sum_bounds(
+    registers,
+    register => slot.hashes_above(register, precision),
+    0,
+    1 << (64 - precision),
+  )
+  prove slot.register_count(precision) * (1 << (64 - precision)) == 1 << 64 by { cases precision }
 
   var total: i128 = 0
   for register in registers { total += slot.hashes_above(register, precision) }
@@ -93,8 +116,14 @@ pub fn Sketch.feed(edit self, hash: u64) {
     identical(@estimate.count, before.estimate.count + 1.0 / before.chance())
   }
 
-  // The chance that's divided by is never zero.
-  claim before.covers(hash) or before.raising_hashes > 0
+  // A fresh key adds 1/p with chance p, which has a variance of (1 - p)/p. Only the keys that raise
+  // a register are seen, so each of them stands for 1/p keys.
+  spec p = before.chance()
+  claim before.covers(hash)
+    or identical(@estimate.variance, before.estimate.variance + (1.0 - p) / (p * p))
+
+  // The chance that's divided by is never zero, and each rise makes the next one less likely.
+  claim before.covers(hash) or 0 <= @raising_hashes < before.raising_hashes
 
   Slot { index, rank } = slot.of(hash, @precision)
   register = @registers[index]

@@ -62,3 +62,19 @@ test "over many secrets, the count is unbiased and its standard error is its rea
   expect (total / F64(runs * keys) - 1.0).abs() < 0.014
   expect (variances / squared_errors - 1.0).abs() < 0.12
 }
+
+// Raising every register a step at a time goes through every chance from 1 down to 2^-63.
+test "each rise adds at least one key, and the estimate stays finite to the last rise" {
+  precision = each(4, 9)
+  var sketch = Sketch.new(secret, precision)
+  for rank in 1..=64 - precision {
+    for index in 0..1 << precision {
+      before = sketch.estimate
+      sketch.feed((u64(index) << (64 - precision)) | (u64(1) << (64 - precision - rank)))
+      expect before.count + 1.0 <= sketch.estimate.count < F64.infinity()
+      expect before.variance <= sketch.estimate.variance < F64.infinity()
+    }
+  }
+
+  expect sketch.raising_hashes == 0
+}

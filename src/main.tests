@@ -1,7 +1,9 @@
 // These tests run the real main on a simulated machine.
+import codec
 import server/scenarios {
   CommandResult, check_all_or_nothing, check_concurrent, read_file_bytes, run_command, write_file,
 }
+import ./saving
 
 fn with_tool(scene: fn()) {
   scenarios.run(
@@ -106,6 +108,38 @@ test "a later run resumes from the saved sketch" with scenarios {
     saved = read_file_bytes("s")
     expect run_command("-f 2 --resume s tuesday monday") == counted(3)
     expect read_file_bytes("s") == saved
+  })
+}
+
+fn saved_in(name: Str) -> Sketch {
+  file = read_file_bytes(name) else panic("nothing was saved")
+  saving.decode(file) else panic("what was saved isn't a sketch")
+}
+
+fn numbered_lines(first: Int, last: Int) -> Text {
+  var text = ""
+  for number in first..=last { text.add("{number}\n") }
+  text
+}
+
+// The first version saved this for the keys 1 to 40, at precision 4. Users have files like it, so
+// it has to stay as it is.
+const first_version_in_hex = "756e697175657320736b657463680a846d0fe09647bca3d2509c985da11a949f041e"
+  + "2a06ac342b360604826ebd45e4e257be8107daae3840e2200374725f953d4050060104010102010300040204010202038b36bfe9"
+
+// The registers and counts were checked against a separate program that uses exact fractions.
+test "a sketch from the first version carries on exactly where it stopped" with scenarios {
+  with_tool(() => {
+    write_file("s", codec.from_hex(first_version_in_hex) else panic("it's hex"))
+    before = CommandResult { stdout: "count: 30\nstandard error: 5.0\n" }
+    expect run_command("--resume s") == before
+    expect run_command("-f 1 --resume s -", input: numbered_lines(1, 40)) == before
+
+    expect run_command("-f 1 --resume s -", input: numbered_lines(21, 300))
+      == CommandResult { stdout: "count: 196\nstandard error: 43.2\n" }
+    expect saved_in("s").registers == [7, 5, 4, 8, 5, 4, 5, 4, 3, 4, 5, 5, 5, 3, 6, 4]
+    expect saved_in("s").estimate
+      == Estimate { count: 196.2897023003706, variance: 1865.731599485101 }
   })
 }
 

@@ -55,6 +55,8 @@ fn parse_column(field: Str) -> logs.Column {
 }
 
 fn new_secret() -> Secret {
+  claim any Random.bytes(_) returned drawn { result[..] == drawn }
+
   bytes = Random.bytes(16)
   var secret: Secret = [0; 16]
   for index, byte in bytes { secret[index] = byte }
@@ -92,7 +94,48 @@ fn open_sketch(options: Options) -> (Sketch, SketchFile?) {
   (fresh, sketch_file.prepare_new(named.text(), named.path()))
 }
 
+spec fn are_named(inputs: [Input], files: [cli.FileOrDash]) -> Bool {
+  inputs.size == files.size
+    and every index, file in files { identical(inputs[index].path, file.path()) }
+}
+
+spec fn has_malformed_line(summaries: [logs.Summary]) -> Bool {
+  any summary in summaries { summary.malformed.lines > 0 }
+}
+
 fn run(options: Options) -> u8 {
+  // There's no count unless every log that was named has been fed. It's the fed sketch's count, and
+  // one malformed line in any log makes the exit code 1.
+  claim feeding.feed_logs.calls.size <= 1
+  claim if succeeds and not options.files.is_empty() {
+    any feeding.feed_logs(_, inputs, _) returned (fed, summaries) {
+      are_named(inputs, options.files)
+        and summaries.size == inputs.size
+        and io.printed() == report(fed.estimate).bytes
+        and result == if has_malformed_line(summaries) { 1 } else { 0 }
+    }
+  }
+
+  claim before io.write_stdout(_) { options.files.is_empty() or feeding.feed_logs returned _ }
+
+  // A resumed run starts from the saved sketch.
+  claim before feeding.feed_logs(start, _, _) {
+    options.resume is none
+      or any sketch_file.resume(_, _) returned (_, saved) { identical(start, saved) }
+  }
+
+  // Only the fed sketch is saved. If that was asked for, it's done before the count is printed,
+  // whether or not a line was malformed.
+  claim before SketchFile.save(_, saved) {
+    any feeding.feed_logs(_, _, _) returned (fed, _) { identical(saved, fed) }
+  }
+
+  claim before io.write_stdout(_) {
+    options.files.is_empty()
+      or (options.save is none and options.resume is none)
+      or SketchFile.save returned _
+  }
+
   if options.files.is_empty() and options.resume is some(named) {
     saved = sketch_file.load(named.text(), named.path())
     check_precision(saved, options.precision)
@@ -120,6 +163,9 @@ fn run(options: Options) -> u8 {
 }
 
 fn main() -> u8 {
+  claim if run failed _ { result == 2 }
+  claim every run(_) returned code { result == code }
+
   options = cli.read<Options>("uniques") catch e { return cli.report(e) }
   run(options) catch e {
     warn(match e {

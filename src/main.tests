@@ -60,11 +60,47 @@ test "a malformed line is reported, and the count comes with exit code 1" with s
   })
 }
 
+test "one malformed file among good ones gives exit code 1, and the sketch is saved"
+    with scenarios {
+  files = each("cut a b", "a cut b", "a b cut")
+  with_tool(() => {
+    write_file("a", `{"id":1}`)
+    write_file("b", `{"id":2}`)
+    write_file("cut", [`{"id":`, `{"id":3}`].join("\n"))
+    warning = "uniques: cut: skipped 1 malformed line, starting at line 1\n"
+    expect run_command("-f id --format jsonl --save s {files}")
+      == CommandResult { ..counted(3, warning), exit_code: 1 }
+    expect run_command("--resume s") == counted(3)
+
+    write_file("cut", [`{"id":`, `{"id":4}`].join("\n"))
+    expect run_command("-f id --format jsonl --resume s {files}")
+      == CommandResult { ..counted(4, warning), exit_code: 1 }
+    expect run_command("--resume s") == counted(4)
+  })
+}
+
+test "each file's skipped lines are reported under its own name" with scenarios {
+  with_tool(() => {
+    write_file("a.csv", "user,page\nann,1\nbob\n,1\n")
+    write_file("b.csv", "user,page\n,1\n,2\ncy,1\n")
+    warnings = concat([
+      "uniques: a.csv: skipped 1 keyless line, starting at line 4\n",
+      "uniques: a.csv: skipped 1 malformed line, starting at line 3\n",
+      "uniques: b.csv: skipped 2 keyless lines, starting at line 2\n",
+    ]).utf8_lossy()
+    expect run_command("-f user --format csv a.csv empty b.csv")
+      == CommandResult { ..counted(2, warnings), exit_code: 1 }
+  })
+}
+
 test "each CSV file has its own header" with scenarios {
   with_tool(() => {
     write_file("a.csv", "user,page\nann,1\nbob,1\n")
     write_file("b.csv", "page,user\n1,bob\n1,cy\n")
     expect run_command("-f user --format csv a.csv b.csv") == counted(3)
+    write_file("twice.csv", "user,user\ndi,ed\n")
+    expect run_command("-f user --format csv a.csv twice.csv")
+      == refused("twice.csv: its header isn't valid CSV, or repeats a name")
     expect run_command("-f user --format csv a.csv monday")
       == refused("monday: its header doesn't have that field")
   })
@@ -148,6 +184,25 @@ test "each new sketch has a secret of its own" with scenarios {
     expect run_command("-f 1 --save a empty") == counted(0)
     expect run_command("-f 1 --save b empty") == counted(0)
     expect read_file_bytes("a") != read_file_bytes("b")
+  })
+}
+
+test "every byte of a new secret is random" with scenarios {
+  with_tool(() => {
+    secrets = ["a", "b", "c", "d", "e", "f"].map(name => {
+      expect run_command("-f 1 --save {name} empty") == counted(0)
+      saved_in(name).secret
+    })
+
+    for at in 0..16 { expect secrets.any(secret => secret[at] != secrets[0][at]) }
+  })
+}
+
+test "a new sketch has the precision that was asked for, or else 14" with scenarios {
+  (option, precision) = each(("-p 4", 4), ("--precision 9", 9), ("", 14))
+  with_tool(() => {
+    expect run_command("-f 1 --save s empty {option}") == counted(0)
+    expect saved_in("s").precision == precision
   })
 }
 

@@ -25,6 +25,9 @@ fn Locked.snapshot(self) -> Sketch { @sketch }
 const batch_size = 2048
 
 fn feed_batch(hashes: [u64]) {
+  proved require hashes.size <= batch_size
+  claim Shared.feed.calls.map(call => call.args.hash) == hashes
+
   atomic Shared {
     for hash in hashes { Shared.feed(hash) }
   }
@@ -34,6 +37,9 @@ fn feed_batch(hashes: [u64]) {
 fn feed_log(input: Input, field: Field, secret: Secret) -> Summary {
   var batch = List<u64>()
   summary = logs.each_key(io.reader_or_stdin(input.path), field, key => {
+    // However long the log is, a thread holds less than a batch of its keys.
+    invariant batch.size < batch_size
+
     batch.push(sketch.hash_key(secret, key))
     if batch.size == batch_size {
       feed_batch(batch)
@@ -50,6 +56,13 @@ fn feed_log(input: Input, field: Field, secret: Secret) -> Summary {
 // Returns the sketch with the keys of all these logs in it, and a summary of each log. Each thread
 // takes the next log when it finishes one.
 pub fn feed_logs(take start: Sketch, inputs: [Input], field: Field) -> (Sketch, List<Summary>) {
+  // Every thread hashes with the sketch's own secret, and no log's failure is passed over.
+  claim before sketch.hash_key(used, _) { used == start.secret }
+  claim if succeeds { feed_log never failed and result.1.size == inputs.size }
+  claim if succeeds {
+    logs.each_key never failed and io.reader_or_stdin never failed
+  }
+
   secret = start.secret
   with Shared = Locked { sketch: start } {
     summaries = cores.map(inputs, input => feed_log(input, field, secret))

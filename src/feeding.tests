@@ -1,5 +1,6 @@
 import concurrency_check { Call, Timing }
-import system { FakeDisk }
+import system { FakeDisk, FakeStdin }
+import tasks
 import ./model { Model }
 
 with Fs, Disk, FileInfo, FileControl = FakeDisk.new()
@@ -74,6 +75,22 @@ test "one log is fed in order, wherever its last batch ends" {
   keys = each(0, 1, batch_size - 1, batch_size, batch_size + 1, 2 * batch_size + 9)
   (fed, _) = feed_logs(Sketch.new(secret, 12), [save_log(0, keys)], :word(1))
   expect fed == feed_in_order(keys)
+}
+
+test "full batches are fed before their log ends" with Stdin = FakeStdin.new([]) {
+  for key in 0..2 * batch_size + 9 { Stdin.input.extend("{key}\n") }
+  Stdin.after(1h, "0\n")
+  with Shared = Locked { sketch: Sketch.new(secret, 12) } {
+    (_, meanwhile) = tasks.all(
+      () => feed_log(Input { name: "-", path: none }, :word(1), secret),
+      () => {
+        _ = tasks.sleep(1m)
+        Shared.snapshot()
+      },
+    )
+
+    expect meanwhile == feed_in_order(2 * batch_size)
+  }
 }
 
 fn check_overlapping_logs(keys_each: Int) {

@@ -8,6 +8,9 @@ import ./sketch { Estimate, Secret, Sketch }
 import ./sketch_file { SketchFile }
 import ./slot { Precision }
 
+// Nothing writes a file but a save. A peek begins an update, and always abandons it.
+claim never uses files except [files.read, SketchFile.save, sketch_file.peek]
+
 // Estimates how many distinct keys there are in log files. A FILE of - is standard input.
 data Options {
   files: List<cli.FileOrDash>,

@@ -1,7 +1,8 @@
 // These tests run the real main on a simulated machine.
 import codec
 import server/scenarios {
-  CommandResult, check_all_or_nothing, check_concurrent, read_file_bytes, run_command, write_file,
+  CommandResult, check_all_or_nothing, check_concurrent, read_file, read_file_bytes, run_command,
+  start_command, write_file,
 }
 import ./saving
 
@@ -250,5 +251,46 @@ test "two runs at once on one sketch act as if one ran after the other" with sce
   with_tool(() => {
     expect run_command("-f 2 --save s monday") == counted(2)
     check_concurrent(first, second, reads: ["--resume s", "--resume t"], busy: ["another run"])
+  })
+}
+
+test "of two runs that overlap, the second to finish saves nothing, and can be repeated"
+    with scenarios {
+  with_tool(() => {
+    expect run_command("-f 2 --save s monday") == counted(2)
+    slow = start_command("-f 2 --resume s -")
+    slow.type_text("GET di\n")
+    expect slow.wait_for_exit(1s) is none
+    expect run_command("-f 2 --resume s tuesday") == counted(3)
+    saved = read_file_bytes("s")
+
+    slow.close_input()
+    expect slow.wait_for_exit(1s) == 2 and slow.stdout() == ""
+    expect slow.stderr()
+      == "uniques: s: another run saved it first, so nothing was saved. Run this again\n"
+    expect read_file_bytes("s") == saved
+    expect run_command("-f 2 --resume s -", input: "GET di\n") == counted(4)
+  })
+}
+
+test "--save doesn't replace a file that appeared while the logs were read" with scenarios {
+  contents = each("", "notes")
+  with_tool(() => {
+    slow = start_command("-f 2 --save s -")
+    expect slow.wait_for_exit(1s) is none
+    write_file("s", contents)
+    slow.close_input()
+    expect slow.wait_for_exit(1s) == 2 and slow.stdout() == ""
+    expect read_file("s") == contents
+  })
+}
+
+test "if the count can't be printed, the run fails but its sketch is saved" with scenarios {
+  with_tool(() => {
+    unheard = start_command("-f 2 --save s monday -")
+    unheard.close_output()
+    unheard.close_input()
+    expect unheard.wait_for_exit(1s) == 2
+    expect run_command("--resume s") == counted(2)
   })
 }

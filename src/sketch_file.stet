@@ -26,6 +26,9 @@ data Peeked { contents: List<u8>? }
 // Begins an update and abandons it. Unlike a plain read, that fails if the folder is missing or
 // can't be written, which is better found before the logs are read than after.
 fn peek(name: Str, path: Path) -> SketchFile {
+  claim io.update_private never returned _
+  claim never uses files except [io.update_private]
+
   io.update_private(path, max_bytes, contents => fail Peeked { contents }) catch e {
     match e {
       Peeked(peeked) => return SketchFile { name, path, contents: peeked.contents }
@@ -65,6 +68,11 @@ fn decode(name: Str, contents: [u8]) -> Sketch {
 // Two running counts can't be merged, so of two runs that began from one file, only the first to
 // finish may save.
 pub fn SketchFile.save(self, fed: Sketch) {
+  claim never uses files except [io.update_private]
+  claim if succeeds {
+    any io.update_private(path, _, _, _) returned _ { path == @path }
+  }
+
   io.update_private(@path, max_bytes, contents => {
     if contents != @contents { fail Error { name: @name, problem: :changed } }
     saving.encode(fed)

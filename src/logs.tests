@@ -142,3 +142,90 @@ test "no damage to CSV loses every key without a report" (pieces: List<Piece>) {
   (keys, summary) = scan("k,n\n{rows}", :csv_column("k"))
   expect (keys.is_empty() and summary == Summary {}) == rows.trim().is_empty()
 }
+
+// Unlike `scan`, this keeps bytes that aren't UTF-8.
+fn keys_as_bytes(contents: [u8], field: Field) -> List<List<u8>> {
+  io.save("log", contents)
+  var keys = List<List<u8>>()
+  _ = each_key(io.reader("log"), field, key => keys.push(copy key))
+  keys
+}
+
+test "a word or a key between tabs may be any bytes, and keeps its case" {
+  keys: List<List<u8>> = [['a', 0xfe], ['a', 0xff], ['A', 0xff], ['a', 0]]
+  expect keys_as_bytes(keys.join("\n"), each(Field.word(1), Field.between_tabs(1))) == keys
+}
+
+test "JSON and CSV keys keep their case and their spaces" {
+  keys: List<Text> = ["ann", "Ann", " ann", "ann ", " "]
+  lines = keys.map(key => json.object().text("k", key).finish())
+  expect scan(lines.join("\n"), :json_member("k")) == (keys, Summary {})
+  rows = keys.map(key => "{key},1\n").join("")
+  expect scan("k,n\n{rows}", :csv_column("k")) == (keys, Summary {})
+}
+
+test "a JSON number or Boolean is a key as it's written" {
+  keys: List<Text> = ["42", "42.0", "4.2e1", "-0", "true", "false"]
+  lines = keys.map(key => "\{\"k\":{key}}")
+  expect scan(lines.join("\n"), :json_member("k")) == (keys, Summary {})
+}
+
+test "a JSON object isn't a key, and nor is a member of something else" {
+  lines = [`{"user":{"id":{}}}`, `{"user":"ann"}`, `{"user":[{"id":1}]}`, `{"id":1}`]
+  expect scan(lines.join("\n"), :json_member("user.id"))
+    == ([], Summary { keyless: Skipped { lines: 4, first_line: 1 } })
+}
+
+test "a JSON or CSV record that isn't UTF-8 is malformed, even outside its key" {
+  second_line = Summary { malformed: Skipped { lines: 1, first_line: 2 } }
+  expect scan(concat(["k,n\na,", [0xff], "\nb,1\n"]), :csv_column("k")) == (["b"], second_line)
+  lines = concat([`{"k":"b"}`, "\n", `{"k":"a","n":"`, [0xff], `"}`])
+  expect scan(lines, :json_member("k")) == (["b"], second_line)
+}
+
+test "deep nesting beside a JSON key doesn't hide it" {
+  deep = "[".repeat(500) + "]".repeat(500)
+  expect scan("\{\"n\":{deep},\"k\":1}", :json_member("k")) == (["1"], Summary {})
+}
+
+type FewColumns = Int where 1 <= it <= 3
+
+table LinePiece | bytes: Str {
+  lower         | "k"
+  upper         | "K"
+  space         | " "
+  tab           | "\t"
+  lf            | "\n"
+  cr_lf         | "\r\n"
+}
+
+test "a column is found as a plain reading of each line finds it" (
+  pieces: List<LinePiece>,
+  column: FewColumns,
+) {
+  is_tsv = each(false, true)
+  text = pieces.map(piece => piece.bytes).join("")
+  var keys = List<Text>(), keyless = List<Int>()
+  for index, line in text.lines() {
+    if line.is_blank() { continue }
+    var cells: List<Text> = [""]
+    for byte in line.bytes {
+      if byte == '\t' or (byte == ' ' and not is_tsv) {
+        cells.push("")
+      } else {
+        cells[cells.size - 1].push(byte)
+      }
+    }
+
+    if not is_tsv { cells.retain(cell => cell != "") }
+    if column <= cells.size and cells[column - 1] != "" {
+      keys.push(cells[column - 1])
+    } else {
+      keyless.push(index + 1)
+    }
+  }
+
+  skipped = Skipped { lines: keyless.size, first_line: keyless.first() else 0 }
+  field = if is_tsv { Field.between_tabs(column) } else { Field.word(column) }
+  expect scan(text, field) == (keys, Summary { keyless: skipped })
+}

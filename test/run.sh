@@ -45,3 +45,21 @@ for logs in "" 0.log; do
   "$PROGRAM" -f 2 --resume large $logs 2> err || code=$?
   [ "$code" = 2 ] && grep -q "isn't a sketch" err || fail "a log was taken for a sketch: $(cat err)"
 done
+
+# Records have no size limit. These two keys are 8 MB each, and differ only in their last byte.
+long_keys() {
+  for last in a b a; do
+    printf %s "$1"
+    head -c 8000000 /dev/zero | tr '\0' k
+    printf '%s\n' "$last$2"
+  done
+}
+
+long_keys '' '' > long.words
+long_keys '' '' > long.tsv
+{ echo 1; long_keys '"' '"'; } > long.csv
+long_keys '{"1":"' '"}' > long.jsonl
+for format in words tsv csv jsonl; do
+  "$PROGRAM" -f 1 -p 24 --format $format long.$format > out
+  grep -qx "count: 2" out || fail "two long keys in $format gave: $(cat out)"
+done

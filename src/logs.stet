@@ -53,6 +53,13 @@ fn is_compressed(start: [u8]) -> Bool {
 
 // Passes the key of each record to `found`, in order. Blank lines aren't records.
 pub fn each_key(take input: io.Reader, field: Field, found: fn([u8])) -> Summary {
+  // It returns only if it read to the end of the input, and no read failed.
+  claim if succeeds {
+    io.Reader.each_line returned _
+      and io.Reader.each_line never failed
+      and io.Reader.fill never failed
+  }
+
   _ = input.fill(saving.signature.size)  // That's the longest start that's tested for.
   if input.buffered().starts_with(saving.signature) { fail Unusable.sketch }
   if is_compressed(input.buffered()) { fail Unusable.compressed }

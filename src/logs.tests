@@ -67,6 +67,14 @@ test "a refused start is noticed even if a pipe delivers it a byte at a time"
   expect each_key(io.stdin(), :word(1), _ => {}) fails Unusable(found) and found == reason
 }
 
+test "a read that fails partway is a failure, in every format" with Stdin = FakeStdin.new([]) {
+  Stdin.input.extend("k\n".repeat(100_000))
+  var input = io.stdin()
+  _ = input.fill(100)
+  Stdin.read_into.answer_next(:failed(:denied))
+  expect each_key(input, each(every_format), _ => {}) fails io.Error { reason: :denied, .. }
+}
+
 test "a log that only resembles a refused start is read" {
   word = each("BZh9", "BZh01AY", "PK", "P*M", "]", "(", "uniques")
   expect scan("{word} sketches\n", :word(1)).0 == [word]

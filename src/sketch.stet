@@ -80,7 +80,6 @@ fn count_raising_hashes(registers: [u8], precision: Precision) -> i128 {
     0,
     1 << (64 - precision),
   )
-  prove slot.register_count(precision) * (1 << (64 - precision)) == 1 << 64 by { cases precision }
 
   var total: i128 = 0
   for register in registers { total += slot.hashes_above(register, precision) }

@@ -166,6 +166,7 @@ fn run(options: Options) -> u8 {
 }
 
 fn main() -> u8 {
+  claim run called or cli.report called
   claim if run failed _ { result == 2 }
   claim every run(_) returned code { result == code }
 

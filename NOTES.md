@@ -20,7 +20,7 @@
 - A line is malformed if it isn't a JSON object, or if it's in a CSV row that's invalid or has the wrong number of cells. Both formats have to be UTF-8. The sketch is still saved.
 - A run fails, and saves nothing, if any input can't be read, begins as a compressed file or a saved sketch does, or is CSV whose header is invalid or lacks the field.
 - The compressed files that are recognized are those of gzip, compress, Zstandard, LZ4, xz, lzma, bzip2 and zip. Any other, such as Brotli, which has no signature, is read as if it were a log.
-- Records have no size limit. Each thread holds one in memory, which after an unclosed CSV quote may be the rest of the file.
+- Records have no size limit, except that the JSON parser can't take a line of 1 GiB or more, which is reported as malformed. Each thread holds one record in memory, which after an unclosed CSV quote may be the rest of the file.
 - `--save` never replaces a file, and `--resume` never starts a new sketch. They can't be given together.
 - A sketch keeps its secret and its precision, and only its owner may read its file. It doesn't keep the field or the format, since those may change from one log to the next.
 - If two runs add to one sketch at once, the one that finishes second fails and has to be run again, because running counts can't be merged.

@@ -4,6 +4,7 @@ import server/scenarios {
   CommandResult, check_all_or_nothing, check_concurrent, read_file, read_file_bytes, run_command,
   start_command, write_file,
 }
+import sim
 import ./saving
 
 fn with_tool(scene: fn()) {
@@ -282,6 +283,30 @@ test "--save doesn't replace a file that appeared while the logs were read" with
     slow.close_input()
     expect slow.wait_for_exit(1s) == 2 and slow.stdout() == ""
     expect read_file("s") == contents
+  })
+}
+
+test "nor one that another program makes at any moment of the run" with scenarios {
+  operation = each(1..=40)
+  with_tool(() => {
+    (outcome, was_made) = sim.pause_at_file_operation(
+      operation,
+      1m,
+      () => run_command("-f 2 --save s monday"),
+      _ => {
+        is_free = read_file_bytes("s") is none
+        if is_free { write_file("s", "notes") }
+        is_free
+      },
+    )
+
+    if operation == 40 { expect was_made is none }  // So no operation was left out.
+    if was_made == true {
+      expect outcome.exit_code == 2 and outcome.stdout == ""
+      expect read_file("s") == "notes"
+    } else {
+      expect outcome == counted(2) and run_command("--resume s") == counted(2)
+    }
   })
 }
 

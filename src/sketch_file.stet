@@ -68,9 +68,19 @@ fn decode(name: Str, contents: [u8]) -> Sketch {
 // Two running counts can't be merged, so of two runs that began from one file, only the first to
 // finish may save.
 pub fn SketchFile.save(self, fed: Sketch) {
-  claim never uses files except [io.update_private]
+  claim never uses files except [io.save_new_private, io.update_private]
   claim if succeeds {
-    any io.update_private(path, _, _, _) returned _ { path == @path }
+    (any io.save_new_private(path, _, _) returned _ { path == @path })
+      or (any io.update_private(path, _, _, _) returned _ { path == @path })
+  }
+
+  // An update would replace a file that another program made after its last look.
+  if @contents is none {
+    io.save_new_private(@path, saving.encode(fed)) catch io.Error { reason: :exists, .. } {
+      fail Error { name: @name, problem: :changed }
+    }
+
+    return
   }
 
   io.update_private(@path, max_bytes, contents => {

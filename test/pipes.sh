@@ -1,0 +1,32 @@
+#!/bin/sh
+# Checks that the built program, $PROGRAM, never divides one pipe among threads. Each would get
+# parts of lines, and count them as keys.
+set -eu
+
+fail() {
+  echo "$1"
+  exit 1
+}
+
+one_customer() { yes customer-0123456789 | head -n 200000; }
+
+# Runs the program on these logs, with a pipe as its standard input.
+run() {
+  code=0
+  one_customer | timeout 20 "$PROGRAM" -f 1 -p 24 "$@" > out 2> err || code=$?
+}
+
+expect_refused() {
+  run "$@"
+  [ "$code" = 2 ] && [ ! -s out ] && grep -q "can only be read once" err \
+    || fail "'$*' exited with $code, and printed: $(cat out err)"
+}
+
+expect_one_key() {
+  run "$@"
+  [ "$code" = 0 ] && grep -qx "count: 1" out \
+    || fail "'$*' exited with $code, and printed: $(cat out err)"
+}
+
+one_customer > log
+expect_refused - /dev/stdin

@@ -29,4 +29,25 @@ expect_one_key() {
 }
 
 one_customer > log
-expect_refused - /dev/stdin
+mkfifo named
+ln -s named link
+ln named hard
+
+# Every pair of names for one pipe is refused, even with other logs between them.
+for names in "- /dev/stdin /dev/fd/0" "named ./named link hard"; do
+  for first in $names; do
+    for second in $names; do
+      expect_refused "$first" "$second"
+      expect_refused --threads 1 log "$first" log "$second"
+    done
+  done
+done
+
+# Pipes that differ are read, and so is anything else that's named twice.
+for name in - /dev/stdin; do
+  timeout 20 cp log named &
+  expect_one_key "$name" named log log /dev/null /dev/null
+  wait
+done
+
+"$PROGRAM" -f 1 - /dev/stdin log < log | grep -qx "count: 1" || fail "a file was taken for a pipe"

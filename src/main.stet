@@ -84,6 +84,28 @@ fn check_precision(saved: Sketch, wanted: Precision?) {
   }
 }
 
+// Threads that shared a pipe would each get parts of its lines, and count them as keys. One pipe
+// can have several names, such as - and /dev/stdin.
+fn check_pipes(inputs: [Input]) {
+  var pipes = List<io.Stat>()
+  for input in inputs {
+    path = input.path else continue
+    stat = io.stat(path) else continue
+    if stat.kind is not :pipe | :socket { continue }
+    if pipes.any(pipe => pipe.is_same_file(stat)) or is_also_dash(stat, inputs) {
+      fail Refusal { message: "{input.name}: it's a pipe, and can only be read once" }
+    }
+
+    pipes.push(stat)
+  }
+}
+
+fn is_also_dash(pipe: io.Stat, inputs: [Input]) -> Bool {
+  inputs.any(input => input.path is none)
+    and io.stat("/dev/stdin") is some(stdin)
+    and stdin.is_same_file(pipe)
+}
+
 // Returns the sketch to start from, and the file to save it in afterward.
 fn open_sketch(options: Options) -> (Sketch, SketchFile?) {
   if options.resume is some(named) {
@@ -150,6 +172,7 @@ fn run(options: Options) -> u8 {
   field_name = options.field else fail Refusal { message: "--field is needed" }
   field = parse_field(options.format, field_name)
   inputs = options.files.map(file => Input { name: file.text(), path: file.path() })
+  check_pipes(inputs)
   (start, destination) = open_sketch(options)
   (fed, summaries) = feeding.feed_logs(start, inputs, field)
   if destination is some(file) { file.save(fed) }

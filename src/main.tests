@@ -117,6 +117,14 @@ test "there's no count if a file can't be read" with scenarios {
   })
 }
 
+test "a UTF-16 log is refused, since its keys wouldn't match those of other logs" with scenarios {
+  with_tool(() => {
+    write_file("wide", concat([[0xff, 0xfe], "GET ann\r\n".bytes.flat_map(byte => [byte, 0])]))
+    expect run_command("-f 2 monday wide")
+      == refused("wide: it looks like UTF-16 or UTF-32, so convert it to UTF-8 first")
+  })
+}
+
 test "a wrong command line is refused" with scenarios {
   (arguments, complaint) = each(
     ("monday", "--field"),

@@ -56,6 +56,46 @@ test "each kind of compressed file is refused, in every format" {
   expect scan(each(Packer.all).start(), each(every_format)) fails Unusable.compressed
 }
 
+table Wide | unit_size: Int | is_big_endian: Bool {
+  utf16_le | 2              | false
+  utf16_be | 2              | true
+  utf32_le | 4              | false
+  utf32_be | 4              | true
+}
+
+fn Wide.encode(self, text: Str) -> List<u8> {
+  var units = List<Int>()
+  for char in text.chars {
+    beyond = Int(char) - 0x1_0000
+    if @unit_size == 2 and beyond >= 0 {
+      units.extend([0xd800 + beyond / 1024, 0xdc00 + beyond % 1024])
+    } else {
+      units.push(Int(char))
+    }
+  }
+
+  units.flat_map(unit => {
+    little_end_first = copy u32(unit).le_bytes()[..@unit_size]
+    if @is_big_endian { little_end_first.reversed() } else { little_end_first }
+  })
+}
+
+type Printable = u8 where ' ' <= it <= '~'
+
+test "no key is taken from UTF-16 or UTF-32 that begins with a byte-order mark or with ASCII" (
+  first: Printable,
+  rest: Text,
+  wide: Wide,
+) {
+  text = each("\u{feff}{rest}", "{Char(first)}{rest}")
+  expect scan(wide.encode(text), each(every_format)) fails Unusable(_)
+}
+
+// A log that's cut short while its writer keeps its place, as by logrotate, begins with NULs.
+test "a log that begins with a hole is read" {
+  expect scan(concat([List.filled(100, u8(0)), "1 ann\n"]), :word(2)).0 == ["ann"]
+}
+
 test "a refused start is noticed even if a pipe delivers it a byte at a time"
     with Stdin = FakeStdin.new([]) {
   (start, reason) = each(

@@ -20,12 +20,13 @@ fn Skipped.add(edit self, line_number: Int) {
   @lines += 1
 }
 
-pub type Unusable = compressed | sketch | bad_header | no_such_column
+pub type Unusable = compressed | wide_text | sketch | bad_header | no_such_column
 
 pub Unusable is Shown {
   fn text(self) -> LogLine {
     match self {
       :compressed => "it's compressed, so unpack it first"
+      :wide_text => "it looks like UTF-16 or UTF-32, so convert it to UTF-8 first"
       :sketch => "it's a saved sketch, and not a log"
       :bad_header => "its header isn't valid CSV, or repeats a name"
       :no_such_column => "its header doesn't have that field"
@@ -51,6 +52,14 @@ fn is_compressed(start: [u8]) -> Bool {
   }
 }
 
+// The keys of UTF-16 or UTF-32 wouldn't match the same keys in other logs. Without a byte-order
+// mark, ASCII still has NULs beside it. But NULs alone are a hole, as log rotation can leave.
+fn is_wide_text(start: [u8]) -> Bool {
+  if start is [0xff, 0xfe, ..] | [0xfe, 0xff, ..] { return true }
+  first = start.first_items(4)
+  first.has(0) and first.any(byte => byte != 0)
+}
+
 // Passes the key of each record to `found`, in order. Blank lines aren't records.
 pub fn each_key(take input: io.Reader, field: Field, found: fn([u8])) -> Summary {
   // It returns only if it read to the end of the input, and no read failed.
@@ -63,6 +72,7 @@ pub fn each_key(take input: io.Reader, field: Field, found: fn([u8])) -> Summary
   _ = input.fill(saving.signature.size)  // That's the longest start that's tested for.
   if input.buffered().starts_with(saving.signature) { fail Unusable.sketch }
   if is_compressed(input.buffered()) { fail Unusable.compressed }
+  if is_wide_text(input.buffered()) { fail Unusable.wide_text }
 
   match field {
     :word(column) => each_record(input, line => pass_on(line.words().get(column - 1), found))

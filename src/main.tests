@@ -125,6 +125,12 @@ test "a UTF-16 log is refused, since its keys wouldn't match those of other logs
   })
 }
 
+test "a key counts once when logs with byte-order marks are joined, as by zcat" with scenarios {
+  with_tool(() => {
+    expect run_command("-f 1 -", input: "\u{feff}ann GET\n\u{feff}ann PUT\n") == counted(1)
+  })
+}
+
 test "a wrong command line is refused" with scenarios {
   (arguments, complaint) = each(
     ("monday", "--field"),

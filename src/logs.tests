@@ -277,3 +277,18 @@ test "a column is found as a plain reading of each line finds it" (
   field = if is_tsv { Field.between_tabs(column) } else { Field.word(column) }
   expect scan(text, field) == (keys, Summary { keyless: skipped })
 }
+
+table LogPiece | bytes: Str {
+  mark         | "\u{feff}"
+  record       | `{"k":1}`
+  tab          | "\t"
+  lf           | "\n"
+  cr_lf        | "\r\n"
+}
+
+// CSV is left out, since each of its files has a header.
+test "logs that are joined have the keys that they have apart" (logs: List<List<LogPiece>>) {
+  field = each(Field.word(1), Field.between_tabs(1), Field.json_member("k"))
+  texts = logs.map(pieces => pieces.map(piece => piece.bytes).join("") + "\n")
+  expect scan(texts.join(""), field).0 == texts.flat_map(text => scan(text, field).0)
+}

@@ -15,6 +15,7 @@
 
 ## Other rules
 - Keys are compared byte for byte, with no trimming or change of case. CSV quotes and JSON escapes are undone first, and a CR LF inside a CSV cell is read as LF.
+- A byte-order mark at the start of any line is dropped, so that logs can be joined. In CSV, that's only so of the first line.
 - A JSON number is a key as it's written, so `42` and `"42"` are one key, and `42.0` is another. `true` and `false` are keys too. If a record repeats a name, its last value is used.
 - A field that's missing or empty, or is a JSON null, list or object, is no key. That's reported, but the exit code stays 0. Blank lines are ignored.
 - A line is malformed if it isn't a JSON object, or if it's in a CSV row that's invalid or has the wrong number of cells. Both formats have to be UTF-8. The sketch is still saved.

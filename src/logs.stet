@@ -97,10 +97,18 @@ fn each_record(take input: io.Reader, handle: fn([u8]) -> Outcome) -> Summary {
   var summary = Summary {}, line_number = 0
   input.each_line(line => {
     line_number += 1
-    if not line.trim().is_empty() { summary.note(handle(line), line_number) }
+    record = without_marks(line)
+    if not record.trim().is_empty() { summary.note(handle(record), line_number) }
   })
 
   summary
+}
+
+// Logs that were joined, as by zcat, have each one's byte-order mark at the start of a line.
+fn without_marks(line: [u8]) -> [u8] {
+  var rest = line
+  while rest.strip_prefix("\u{feff}") is some(after) { rest = after }
+  rest
 }
 
 fn Summary.note(edit self, outcome: Outcome, line_number: Int) {

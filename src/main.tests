@@ -131,6 +131,14 @@ test "a key counts once when logs with byte-order marks are joined, as by zcat" 
   })
 }
 
+test "a log whose lines end with CR alone isn't passed off as one record" with scenarios {
+  with_tool(() => {
+    write_file("mac", "GET di\rGET ed\rGET flo\r")
+    expect run_command("-f 2 monday mac")
+      == refused("mac: its lines end with CR alone, so change that to LF first")
+  })
+}
+
 test "a wrong command line is refused" with scenarios {
   (arguments, complaint) = each(
     ("monday", "--field"),

@@ -292,3 +292,25 @@ test "logs that are joined have the keys that they have apart" (logs: List<List<
   texts = logs.map(pieces => pieces.map(piece => piece.bytes).join("") + "\n")
   expect scan(texts.join(""), field).0 == texts.flat_map(text => scan(text, field).0)
 }
+
+test "however its lines end, a log gives all of its keys or is refused" (
+  numbers: List<u8>,
+  is_last_line_ended: Bool,
+) {
+  field = each(every_format)
+  ending = each("\n", "\r\n", "\r")
+  keys = numbers.map(number => "{number}")
+  lines: List<Text> = match field {
+    :word(_) | :between_tabs(_) => keys
+    :json_member(_) => keys.map(key => "\{\"k\":{key}}")
+    :csv_column(_) => ["k"] + keys
+  }
+
+  text = lines.join(ending) + if is_last_line_ended { ending } else { "" }
+  scanned = scan(text, field) catch Unusable(_) {
+    expect ending == "\r"
+    return
+  }
+
+  expect scanned == (keys, Summary {})
+}

@@ -15,6 +15,7 @@
 
 ## Other rules
 - Keys are compared byte for byte, with no trimming or change of case. CSV quotes and JSON escapes are undone first, and a CR LF inside a CSV cell is read as LF.
+- A line ends with LF or CR LF. A log that's all one line and has a CR in it is refused, since its lines must end with CR alone. In a longer log, such a CR is a blank in `words`, and part of a key in `tsv`.
 - A byte-order mark at the start of any line is dropped, so that logs can be joined. In CSV, that's only so of the first line.
 - A JSON number is a key as it's written, so `42` and `"42"` are one key, and `42.0` is another. `true` and `false` are keys too. If a record repeats a name, its last value is used.
 - A field that's missing or empty, or is a JSON null, list or object, is no key. That's reported, but the exit code stays 0. Blank lines are ignored.

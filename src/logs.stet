@@ -20,13 +20,14 @@ fn Skipped.add(edit self, line_number: Int) {
   @lines += 1
 }
 
-pub type Unusable = compressed | wide_text | sketch | bad_header | no_such_column
+pub type Unusable = compressed | wide_text | cr_endings | sketch | bad_header | no_such_column
 
 pub Unusable is Shown {
   fn text(self) -> LogLine {
     match self {
       :compressed => "it's compressed, so unpack it first"
       :wide_text => "it looks like UTF-16 or UTF-32, so convert it to UTF-8 first"
+      :cr_endings => "its lines end with CR alone, so change that to LF first"
       :sketch => "it's a saved sketch, and not a log"
       :bad_header => "its header isn't valid CSV, or repeats a name"
       :no_such_column => "its header doesn't have that field"
@@ -94,13 +95,15 @@ fn pass_on(key: [u8]?, found: fn([u8])) -> Outcome {
 
 // Reads a format that has a record on each line.
 fn each_record(take input: io.Reader, handle: fn([u8]) -> Outcome) -> Summary {
-  var summary = Summary {}, line_number = 0
+  var summary = Summary {}, line_number = 0, is_one_line_with_cr = false
   input.each_line(line => {
     line_number += 1
+    is_one_line_with_cr = line_number == 1 and line.has('\r')
     record = without_marks(line)
     if not record.trim().is_empty() { summary.note(handle(record), line_number) }
   })
 
+  if is_one_line_with_cr { fail Unusable.cr_endings }
   summary
 }
 

@@ -12,8 +12,15 @@ pub data UnusableInput { name: Text, reason: logs.Unusable }
 locked port Shared = Locked { feed, estimate, snapshot }
 
 type Locked { sketch: Sketch }
+  // The shared sketch is never swapped for one that has seen less.
+  claim every method { @sketch.has_seen_all_of(old @sketch) }
 
-fn Locked.feed(edit self, hash: u64) { @sketch.feed(hash) }
+fn Locked.feed(edit self, hash: u64) {
+  claim before Sketch.feed(_, fed) { fed == hash }
+  claim @sketch.covers(hash)
+
+  @sketch.feed(hash)
+}
 
 fn Locked.estimate(self) -> Estimate { @sketch.estimate }
 
@@ -25,7 +32,7 @@ fn Locked.snapshot(self) -> Sketch { @sketch }
 const batch_size = 2048
 
 fn feed_batch(hashes: [u64]) {
-  proved require hashes.size <= batch_size
+  proved require hashes.size <= 2048  // README.md promises this limit.
   claim Shared.feed.calls.map(call => call.args.hash) == hashes
 
   atomic Shared {
@@ -35,6 +42,12 @@ fn feed_batch(hashes: [u64]) {
 
 // Reading and hashing happen without the lock.
 fn feed_log(input: Input, field: Field, secret: Secret) -> Summary {
+  // It reads this log, and reports the lines that were skipped there.
+  claim if succeeds {
+    (any io.reader_or_stdin(path) returned _ { identical(path, input.path) })
+      and (any logs.each_key(_, used, _) returned found { used == field and result == found })
+  }
+
   var batch = List<u64>()
   summary = logs.each_key(io.reader_or_stdin(input.path), field, key => {
     // However long the log is, a thread holds less than a batch of its keys.
@@ -61,6 +74,25 @@ pub fn feed_logs(take start: Sketch, inputs: [Input], field: Field) -> (Sketch, 
   claim if succeeds { feed_log never failed and result.1.size == inputs.size }
   claim if succeeds {
     logs.each_key never failed and io.reader_or_stdin never failed
+  }
+
+  // Each log is read, and has its own summary. The sketch is taken only after that.
+  claim if succeeds {
+    every index, input in inputs {
+      any feed_log(fed, used, _) returned summary {
+        identical(fed, input) and used == field and result.1[index] == summary
+      }
+    }
+  }
+
+  claim before Locked.snapshot(_) {
+    every input in inputs {
+      any feed_log(fed, _, _) returned _ { identical(fed, input) }
+    }
+  }
+
+  claim if succeeds {
+    any Locked.snapshot(_) returned taken { identical(result.0, taken) }
   }
 
   secret = start.secret

@@ -149,6 +149,14 @@ fn run(options: Options) -> u8 {
       or any sketch_file.resume(_, _) returned (_, saved) { identical(start, saved) }
   }
 
+  // Any other starts from an empty sketch, whose secret is new.
+  claim before feeding.feed_logs(start, _, _) {
+    options.resume is not none
+      or (start.estimate.count == 0.0
+        and (every register in start.registers { register == 0 })
+        and any new_secret() returned secret { start.secret == secret })
+  }
+
   // Only the fed sketch is saved. If that was asked for, it's done before the count is printed,
   // whether or not a line was malformed.
   claim before SketchFile.save(_, saved) {

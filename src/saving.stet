@@ -39,7 +39,8 @@ fn is_in_range(estimate: Estimate) -> Bool {
 }
 
 pub proof fn reads_back(sketch: Sketch) {
-  require is_in_range(sketch.estimate)
+  require 0.0 <= sketch.estimate.count <= F64.max_value()
+  require 0.0 <= sketch.estimate.variance <= F64.max_value()
 
   claim decode(encode(sketch)) is some(loaded) and identical(loaded, sketch)
 }

@@ -33,9 +33,7 @@ pub type Sketch {
 
   // No method forgets a key, or changes the estimate unless a register rises.
   claim every method {
-    @secret == old @secret
-      and @precision == old @precision
-      and (every index, register in old @registers { @registers[index] >= register })
+    @has_seen_all_of(old self)
       and (@registers != old @registers or identical(@estimate, old @estimate))
   }
 
@@ -90,6 +88,13 @@ fn count_raising_hashes(registers: [u8], precision: Precision) -> i128 {
 pub spec fn Sketch.covers(self, hash: u64) -> Bool {
   target = slot.of(hash, @precision)
   target.rank <= @registers[target.index]
+}
+
+// Whether every key that the earlier sketch would pass over is passed over by this one too.
+pub spec fn Sketch.has_seen_all_of(self, earlier: Sketch) -> Bool {
+  @secret == earlier.secret
+    and @precision == earlier.precision
+    and every index, register in earlier.registers { @registers[index] >= register }
 }
 
 // The chance that a fresh key raises a register, worked out from the registers alone.

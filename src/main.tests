@@ -253,26 +253,34 @@ test "a run that's refused changes no file" with scenarios {
   })
 }
 
+// A simulation tries so many secrets that some would put two keys in one register, and count them
+// as one. So this sketch's secret is fixed.
+fn save_monday() {
+  write_file("s", saving.encode(Sketch.new([7; 16], default_precision)))
+  expect run_command("-f 2 --resume s monday") == counted(2)
+}
+
 test "whatever fails, a resumed sketch is the old one or the new one" with scenarios {
   with_tool(() => {
-    expect run_command("-f 2 --save s monday") == counted(2)
+    save_monday()
     check_all_or_nothing("-f 2 --resume s tuesday")
   })
 }
 
+// A new sketch draws its own secret, so it's given at most one key, which every secret counts.
 test "whatever fails, a new sketch is whole or missing" with scenarios {
-  with_tool(() => check_all_or_nothing("-f 2 --save s monday", reads: ["--resume s"]))
+  with_tool(() => check_all_or_nothing("-f 1 --save s tuesday", reads: ["--resume s"]))
 }
 
 test "two runs at once on one sketch act as if one ran after the other" with scenarios {
   (first, second) = each(
     ("-f 2 --resume s tuesday", "-f 1 --resume s monday"),
     ("-f 2 --resume s tuesday", "--resume s"),
-    ("-f 2 --save t monday", "-f 1 --save t tuesday"),
+    ("-f 1 --save t empty", "-f 1 --save t tuesday"),
   )
 
   with_tool(() => {
-    expect run_command("-f 2 --save s monday") == counted(2)
+    save_monday()
     check_concurrent(first, second, reads: ["--resume s", "--resume t"], busy: ["another run"])
   })
 }

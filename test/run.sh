@@ -17,6 +17,10 @@ expect_near() {
   ' out || fail "expected a count near $1, but got: $(cat out)"
 }
 
+expect_private() {
+  [ "$(ls -l "$1" | cut -c 1-10)" = "-rw-------" ] || fail "others can read the secret"
+}
+
 # Eight logs of a million lines, each of which shares half of its keys with the next.
 for day in 0 1 2 3 4 5 6 7; do
   seq $((day * 500000)) $((day * 500000 + 999999)) | sed 's/^/GET user/' > "$day.log"
@@ -28,9 +32,10 @@ expect_near 4500000 0.007
 # The largest sketch, begun from a pipe and a file.
 cat 0.log 1.log | "$PROGRAM" -f 2 -p 24 --save sketch - 2.log > out
 expect_near 2000000 0.0002
+expect_private sketch
 "$PROGRAM" -f 2 --resume sketch ./*.log > out
 expect_near 4500000 0.0002
-[ "$(ls -l sketch | cut -c 1-10)" = "-rw-------" ] || fail "others can read the secret"
+expect_private sketch
 
 # Keys that have been seen change nothing, down to the last bit.
 cp sketch before

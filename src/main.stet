@@ -201,6 +201,10 @@ fn main() -> u8 {
   claim if run failed _ { result == 2 }
   claim every run(_) returned code { result == code }
 
+  // Apart from --help, standard output has just what `run` prints.
+  claim never uses Console except [run, cli.read, cli.report]
+  claim never uses Stdout except [run, cli.read, cli.report]
+
   options = cli.read<Options>("uniques") catch e { return cli.report(e) }
   run(options) catch e {
     warn(match e {

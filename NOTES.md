@@ -17,6 +17,7 @@
 5. Threads give a result that feeding the same keys one at a time, in some order, would give.
 6. A resumed sketch carries on exactly where it stopped, and a failed, killed or simultaneous run never loses what was saved.
 7. A count never looks complete when some of the input couldn't be read.
+8. Memory doesn't grow with the number of records.
 
 ## Other rules
 - Keys are compared byte for byte, with no trimming or change of case. CSV quotes and JSON escapes are undone first, and a CR LF inside a CSV cell is read as LF.

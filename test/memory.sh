@@ -1,0 +1,54 @@
+#!/bin/sh
+# Checks that the memory of the built program, $PROGRAM, doesn't grow with the length of a log. It
+# compares the peak resident memory of two runs, so what the machine adds to both doesn't matter.
+set -eu
+
+short=50000
+long=3000000
+allowed_kb=2048  # That's less than a byte for each key of the long log.
+
+fail() {
+  echo "$1"
+  exit 1
+}
+
+# Prints a header, and then a template once for each key, with the key in place of each &.
+repeat() {
+  printf "$1"
+  seq "$keys" | sed "s|.*|$2|"
+}
+
+# Gives the program the log that $3 prints, as a file and as a pipe, and sets peak_kb. It has to exit
+# with $2 and count the keys, since a run that gave up early would take little memory too.
+measure() {
+  "$3" > log
+  code=0
+  cat log | env time -q -f %M -o peak "$PROGRAM" -f 1 --format "$1" log - > out 2> err || code=$?
+  count=$(sed -n 's/^count: //p' out)
+  [ "$code" = "$2" ] && [ "$count" -gt $((keys * 9 / 10)) ] \
+    || fail "$3 with $keys keys exited with $code, and printed: $(cat out err)"
+  peak_kb=$(cat peak)
+}
+
+expect_no_growth() {
+  keys=$short
+  measure "$@"
+  short_kb=$peak_kb
+  keys=$long
+  measure "$@"
+  [ $((peak_kb - short_kb)) -le $allowed_kb ] \
+    || fail "$3 took $short_kb KB for $short keys, but $peak_kb KB for $long"
+}
+
+# Beside each key, these have a line of each kind that the format skips.
+words() { repeat '' '& x\n'; }
+tsv() { repeat '' '&\tx\n\t&\n'; }
+jsonl() { repeat '' '{"1":&}\n{"n":&}\n&\n'; }
+csv() { repeat '1,n\n' '&,x\n,&\n&\n'; }
+csv_with_line_breaks() { repeat '1,n\n' '&,"x\n&"'; }
+
+expect_no_growth words 0 words
+expect_no_growth tsv 0 tsv
+expect_no_growth jsonl 1 jsonl
+expect_no_growth csv 1 csv
+expect_no_growth csv 0 csv_with_line_breaks

@@ -131,6 +131,13 @@ test "a key counts once when logs with byte-order marks are joined, as by zcat" 
   })
 }
 
+fn nuls(count: Int) -> Text { "\0".repeat(count) }
+
+test "a key counts once in a log that rotation left with a hole" with scenarios {
+  hole = nuls(each(8, 5000))
+  with_tool(() => expect run_command("-f 1 -", input: "{hole}ann\nbob\nann\n") == counted(2))
+}
+
 test "a log whose lines end with CR alone isn't passed off as one record" with scenarios {
   with_tool(() => {
     write_file("mac", "GET di\rGET ed\rGET flo\r")

@@ -293,6 +293,47 @@ test "logs that are joined have the keys that they have apart" (logs: List<List<
   expect scan(texts.join(""), field).0 == texts.flat_map(text => scan(text, field).0)
 }
 
+type Scanned = read(List<Text>, Summary) | refused(Unusable)
+
+fn scan_or_refusal(contents: [u8], field: Field) -> Scanned {
+  (keys, summary) = scan(contents, field) catch Unusable(reason) { return :refused(reason) }
+  :read(keys, summary)
+}
+
+fn nuls(count: Int) -> List<u8> { List.filled(count, u8(0)) }
+
+test "a hole changes nothing about a log, even one that's empty or refused" (
+  pieces: List<LogPiece>,
+  extra_nuls: u16,
+) {
+  start: List<u8> = each(
+    [],
+    concat(["k\n"]),
+    concat(["\u{feff}k\n"]),
+    concat([saving.signature]),
+    Packer.xz.start(),
+    Wide.utf16_le.encode("k\n"),
+  )
+
+  log = concat([start, pieces.map(piece => piece.bytes).join("")])
+  field = each(every_format)
+  expect scan_or_refusal(nuls(4 + Int(extra_nuls)) + log, field) == scan_or_refusal(log, field)
+}
+
+test "one to three NULs are a hole only if nothing follows them" {
+  (start, field) = (nuls(each(1..=3)), each(every_format))
+  expect scan(concat([start, "k\nk\n"]), field) fails Unusable.wide_text
+  expect scan(start, field) == ([], Summary {})
+}
+
+test "a hole is dropped even if a pipe delivers it a byte at a time"
+    with Stdin = FakeStdin.new([]) {
+  for at, byte in concat([nuls(40), "ann\n"]) { Stdin.after(1s * (at + 1), [byte]) }
+  var keys = List<Text>()
+  _ = each_key(io.stdin(), :word(1), key => keys.push(key.utf8_lossy()))
+  expect keys == ["ann"]
+}
+
 test "however its lines end, a log gives all of its keys or is refused" (
   numbers: List<u8>,
   is_last_line_ended: Bool,

@@ -26,7 +26,7 @@ measure() {
   cat log | env time -q -f %M -o peak "$PROGRAM" -f 1 --format "$1" log - > out 2> err || code=$?
   count=$(sed -n 's/^count: //p' out)
   [ "$code" = "$2" ] && [ "$count" -gt $((keys * 9 / 10)) ] \
-    || fail "$3 with $keys keys exited with $code, and printed: $(cat out err)"
+    || fail "$3 ($1) with $keys keys exited with $code, and printed: $(cat out err)"
   peak_kb=$(cat peak)
 }
 
@@ -37,7 +37,7 @@ expect_no_growth() {
   keys=$long
   measure "$@"
   [ $((peak_kb - short_kb)) -le $allowed_kb ] \
-    || fail "$3 took $short_kb KB for $short keys, but $peak_kb KB for $long"
+    || fail "$3 ($1) took $short_kb KB for $short keys, but $peak_kb KB for $long"
 }
 
 # Beside each key, these have a line of each kind that the format skips.
@@ -52,3 +52,12 @@ expect_no_growth tsv 0 tsv
 expect_no_growth jsonl 1 jsonl
 expect_no_growth csv 1 csv
 expect_no_growth csv 0 csv_with_line_breaks
+
+# A hole of 20 bytes for each key, before the log that $after_hole prints.
+hole() {
+  head -c $((keys * 20)) /dev/zero
+  $after_hole
+}
+
+for after_hole in words tsv; do expect_no_growth $after_hole 0 hole; done
+for after_hole in jsonl csv; do expect_no_growth $after_hole 1 hole; done

@@ -22,14 +22,15 @@
 ## Other rules
 - Keys are compared byte for byte, with no trimming or change of case. CSV quotes and JSON escapes are undone first, and a CR LF inside a CSV cell is read as LF.
 - A line ends with LF or CR LF. A log that's all one line and has a CR in it is refused, since its lines must end with CR alone. In a longer log, such a CR is a blank in `words`, and part of a key in `tsv`.
-- A byte-order mark at the start of any line is dropped, so that logs can be joined. In CSV, that's only so of the first line.
+- A byte-order mark at the start of any line is dropped, so that logs can be joined. In CSV that's at the start of any row, and a mark inside a quoted cell is kept.
+- A hole is a run of NULs at the very start of an input, as rotation can leave. The input is read, or refused, as if it weren't there. One to three NULs before other bytes aren't a hole.
 - A JSON number is a key as it's written, so `42` and `"42"` are one key, and `42.0` is another. `true` and `false` are keys too. If a record repeats a name, its last value is used.
 - A field that's missing or empty, or is a JSON null, list or object, is no key. That's reported, but the exit code stays 0. A line with nothing but blanks and tabs is ignored, even in `tsv` and `csv`, where it could have been read as a key of spaces.
 - A line is malformed if it isn't a JSON object, or if it's in a CSV row that's invalid or has the wrong number of cells. Both formats have to be UTF-8. The sketch is still saved.
 - A run fails, and saves nothing, if any input can't be read, begins as a compressed file, UTF-16, UTF-32 or a saved sketch does, or is CSV whose header is invalid or lacks the field.
 - A pipe can be named only once, by whatever name, so `- /dev/stdin` is refused. A file can be named any number of times.
 - The compressed files that are recognized are those of gzip, compress, Zstandard, LZ4, xz, lzma, bzip2 and zip. Any other, such as Brotli, which has no signature, is read as if it were a log.
-- UTF-16 and UTF-32 are recognized by a byte-order mark, or by a mix of NULs and other bytes in the first four. So UTF-16 that has no mark, and begins with two characters beyond Latin-1, is usually read as bytes.
+- UTF-16 and UTF-32 are recognized by a byte-order mark, or by a mix of NULs and other bytes in the first four after any hole. So UTF-16 that has no mark, and begins with two characters beyond Latin-1, is usually read as bytes.
 - Records have no size limit, except that the JSON parser can't take a line of 1 GiB or more, which is reported as malformed. Each thread holds one record in memory, which after an unclosed CSV quote may be the rest of the file.
 - `--save` never replaces a file, and `--resume` never starts a new sketch. They can't be given together.
 - A sketch keeps its secret and its precision, and only its owner may read its file. It doesn't keep the field or the format, since those may change from one log to the next.

@@ -54,11 +54,21 @@ fn is_compressed(start: [u8]) -> Bool {
 }
 
 // The keys of UTF-16 or UTF-32 wouldn't match the same keys in other logs. Without a byte-order
-// mark, ASCII still has NULs beside it. But NULs alone are a hole, as log rotation can leave.
+// mark, ASCII still has NULs beside it.
 fn is_wide_text(start: [u8]) -> Bool {
-  if start is [0xff, 0xfe, ..] | [0xfe, 0xff, ..] { return true }
-  first = start.first_items(4)
-  first.has(0) and first.any(byte => byte != 0)
+  start is [0xff, 0xfe, ..] | [0xfe, 0xff, ..] or start.first_items(widest_char_size).has(0)
+}
+
+const widest_char_size = 4
+
+// Rotation can leave a log with a hole, which is a run of NULs at its start. If there are too few
+// to fill a character, they may be part of one.
+fn skip_hole(edit input: io.Reader) {
+  _ = input.fill(widest_char_size)
+  if input.buffered().first_items(widest_char_size).any(byte => byte != 0) { return }
+  while input.fill(1) > 0 and input.buffered()[0] == 0 {
+    input.skip(input.buffered().skip(0, "\0"))
+  }
 }
 
 // Passes the key of each record to `found`, in order. Blank lines aren't records.
@@ -70,6 +80,7 @@ pub fn each_key(take input: io.Reader, field: Field, found: fn([u8])) -> Summary
       and io.Reader.fill never failed
   }
 
+  skip_hole(edit input)
   _ = input.fill(saving.signature.size)  // That's the longest start that's tested for.
   if input.buffered().starts_with(saving.signature) { fail Unusable.sketch }
   if is_compressed(input.buffered()) { fail Unusable.compressed }
@@ -150,12 +161,14 @@ fn each_csv_key(take input: io.Reader, name: Str, found: fn([u8])) -> Summary {
   var summary = Summary {}, line_number = 0, row_start = 0, column: Int? = none
   input.each_line(line => {
     line_number += 1
+    var text = line
     if not rows.is_mid_row() {
-      if line.trim().is_empty() { return }
+      text = without_marks(line)
+      if text.trim().is_empty() { return }
       row_start = line_number
     }
 
-    parsed = rows.add_line(line)
+    parsed = rows.add_line(text)
     if rows.is_mid_row() { return }
     index = column else {
       if parsed is :invalid(_) { fail Unusable.bad_header }

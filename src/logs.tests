@@ -26,6 +26,11 @@ test "a byte-order mark isn't part of the first key" {
   expect scan("\u{feff}ann\nann\n", :word(1)).0 == ["ann", "ann"]
 }
 
+test "a byte-order mark is dropped at the start of any CSV row, but not inside a cell" {
+  text = "k\n\u{feff}ann\n\u{feff}\n\u{feff}\u{feff}\"bob\"\n\"cy\n\u{feff}di\"\n"
+  expect scan(text, :csv_column("k")) == (["ann", "bob", "cy\n\u{feff}di"], Summary {})
+}
+
 test "an empty file has no keys" { expect scan("", :word(1)) == ([], Summary {}) }
 
 test "a compressed file is refused" {

@@ -37,7 +37,7 @@ expect_no_growth() {
   keys=$long
   measure "$@"
   [ $((peak_kb - short_kb)) -le $allowed_kb ] \
-    || fail "$3 ($1) took $short_kb KB for $short keys, but $peak_kb KB for $long"
+    || fail "$3 ($1) took $short_kb KB when it was short, but $peak_kb KB when it was long"
 }
 
 # Beside each key, these have a line of each kind that the format skips.
@@ -53,9 +53,10 @@ expect_no_growth jsonl 1 jsonl
 expect_no_growth csv 1 csv
 expect_no_growth csv 0 csv_with_line_breaks
 
-# A hole of 20 bytes for each key, before the log that $after_hole prints.
+# Here it's the hole that grows, to 60 MB. The log that $after_hole prints stays short.
 hole() {
   head -c $((keys * 20)) /dev/zero
+  keys=$short
   $after_hole
 }
 

@@ -138,6 +138,29 @@ test "a key counts once in a log that rotation left with a hole" with scenarios 
   with_tool(() => expect run_command("-f 1 -", input: "{hole}ann\nbob\nann\n") == counted(2))
 }
 
+const binary = "it looks binary, since it has a NUL near its start, so unpack or clean it first"
+
+test "a tar file is refused, and nothing is saved" with scenarios {
+  with_tool(() => {
+    write_file("logs.tar", "june.log{nuls(92)}0000644{nuls(405)}GET ann\nGET bob\n{nuls(496)}")
+    expect run_command("-f 2 --save s monday logs.tar") == refused("logs.tar: {binary}")
+    expect read_file_bytes("s") is none
+  })
+}
+
+test "a NUL is refused up to the 4,096th byte after any hole, and leaves the sketch as it was"
+    with scenarios {
+  lines = "ann\n".repeat(1023)
+  with_tool(() => {
+    expect run_command("-f 1 --save s -", input: "{lines}bob \0\n") == counted(2)
+    saved = read_file_bytes("s")
+    expect run_command("-f 1 --resume s -", input: "{nuls(8)}{lines}cy \0\n")
+      == refused("-: {binary}")
+    expect read_file_bytes("s") == saved
+    expect run_command("-f 1 --resume s -", input: "{nuls(5000)}ann\nbob\nann\n") == counted(2)
+  })
+}
+
 test "a log whose lines end with CR alone isn't passed off as one record" with scenarios {
   with_tool(() => {
     write_file("mac", "GET di\rGET ed\rGET flo\r")

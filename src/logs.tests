@@ -339,6 +339,28 @@ test "a hole is dropped even if a pipe delivers it a byte at a time"
   expect keys == ["ann"]
 }
 
+// A NUL in the first four bytes has rules of its own.
+type Offset = Int where 4 <= it <= 6000
+
+test "an input is refused just if its first 4,096 bytes have a NUL, however they arrive" (
+  drawn: Offset,
+  first_read: Offset,
+) with Stdin = FakeStdin.new([]) {
+  at = each(drawn, 4, 4095, 4096)
+  var log = concat(["k\n", "1\n".repeat(3000)])
+  log[at] = 0
+  Stdin.input.extend(nuls(each(0, 5000)) + copy log[..first_read])
+  Stdin.after(1s, log[first_read..])
+
+  var keys = 0
+  _ = each_key(io.stdin(), each(every_format), _ => { keys += 1 }) catch Unusable(reason) {
+    expect at < 4096 and keys == 0 and "{reason}".contains("binary")
+    return
+  }
+
+  expect at >= 4096
+}
+
 test "however its lines end, a log gives all of its keys or is refused" (
   numbers: List<u8>,
   is_last_line_ended: Bool,

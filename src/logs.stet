@@ -20,13 +20,21 @@ fn Skipped.add(edit self, line_number: Int) {
   @lines += 1
 }
 
-pub type Unusable = compressed | wide_text | cr_endings | sketch | bad_header | no_such_column
+pub type Unusable =
+  | compressed
+  | wide_text
+  | binary
+  | cr_endings
+  | sketch
+  | bad_header
+  | no_such_column
 
 pub Unusable is Shown {
   fn text(self) -> LogLine {
     match self {
       :compressed => "it's compressed, so unpack it first"
       :wide_text => "it looks like UTF-16 or UTF-32, so convert it to UTF-8 first"
+      :binary => "it looks binary, since it has a NUL near its start, so unpack or clean it first"
       :cr_endings => "its lines end with CR alone, so change that to LF first"
       :sketch => "it's a saved sketch, and not a log"
       :bad_header => "its header isn't valid CSV, or repeats a name"
@@ -71,6 +79,9 @@ fn skip_hole(edit input: io.Reader) {
   }
 }
 
+// Whether an input is a log is judged by this many bytes, after any hole.
+const start_size = 4096
+
 // Passes the key of each record to `found`, in order. Blank lines aren't records.
 pub fn each_key(take input: io.Reader, field: Field, found: fn([u8])) -> Summary {
   // It returns only if it read to the end of the input, and no read failed.
@@ -81,10 +92,12 @@ pub fn each_key(take input: io.Reader, field: Field, found: fn([u8])) -> Summary
   }
 
   skip_hole(edit input)
-  _ = input.fill(saving.signature.size)  // That's the longest start that's tested for.
-  if input.buffered().starts_with(saving.signature) { fail Unusable.sketch }
-  if is_compressed(input.buffered()) { fail Unusable.compressed }
-  if is_wide_text(input.buffered()) { fail Unusable.wide_text }
+  _ = input.fill(start_size)
+  start = input.buffered().first_items(start_size)
+  if start.starts_with(saving.signature) { fail Unusable.sketch }
+  if is_compressed(start) { fail Unusable.compressed }
+  if is_wide_text(start) { fail Unusable.wide_text }
+  if start.has(0) { fail Unusable.binary }
 
   match field {
     :word(column) => each_record(input, line => pass_on(line.words().get(column - 1), found))

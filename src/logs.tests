@@ -167,6 +167,9 @@ test "a CSV file needs a header that has the field, unless it's empty" {
   expect scan("term,\"n\na,b\n", :csv_column("term")) fails Unusable.bad_header
 }
 
+// A key may have a NUL, but not near the start of its log.
+fn after_blank_start(log: [u8]) -> List<u8> { concat(["\n".repeat(4096), log]) }
+
 test "whatever text is written as a key is read back" (keys: List<Text>) {
   expected = keys.filter(key => not key.is_empty())
   var writer = csv.Writer.for_programs(',')
@@ -174,7 +177,7 @@ test "whatever text is written as a key is read back" (keys: List<Text>) {
   for key in keys { writer.write_row(["1", key]) }
 
   // A line break inside a cell is read as LF, however the file ends its lines.
-  expect scan(writer.take_text(), :csv_column("key")).0
+  expect scan(after_blank_start(writer.take_text()), :csv_column("key")).0
     == expected.map(key => key.replace("\r\n", "\n"))
 
   lines = keys.map(key => json.object().text("key", key).finish())
@@ -206,7 +209,8 @@ fn keys_as_bytes(contents: [u8], field: Field) -> List<List<u8>> {
 
 test "a word or a key between tabs may be any bytes, and keeps its case" {
   keys: List<List<u8>> = [['a', 0xfe], ['a', 0xff], ['A', 0xff], ['a', 0]]
-  expect keys_as_bytes(keys.join("\n"), each(Field.word(1), Field.between_tabs(1))) == keys
+  log = after_blank_start(keys.join("\n"))
+  expect keys_as_bytes(log, each(Field.word(1), Field.between_tabs(1))) == keys
 }
 
 test "JSON and CSV keys keep their case and their spaces" {

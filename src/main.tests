@@ -108,6 +108,17 @@ test "each CSV file has its own header" with scenarios {
   })
 }
 
+test "joined CSV files each follow their own header" with scenarios {
+  with_tool(() => {
+    joined = "user,page\nann,/a\nbob,/a\npage,user\n/b,ann\n/c,bob\n"
+    expect run_command("-f user --format csv -", input: joined) == counted(2)
+
+    marked = "user,page\nann,/a\nbob,/a\n\u{feff}page,\"user\"\r\n/b,ann\r\n/c,bob\r\n"
+      + "user,page\ncy,/d\nann,user\n"
+    expect run_command("-f user --format csv -", input: marked) == counted(3)
+  })
+}
+
 test "there's no count if a file can't be read" with scenarios {
   with_tool(() => {
     write_file("old.gz", [0x1f, 0x8b, 8])

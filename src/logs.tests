@@ -295,11 +295,53 @@ table LogPiece | bytes: Str {
   cr_lf        | "\r\n"
 }
 
-// CSV is left out, since each of its files has a header.
+// CSV has its own test, since each of its files has a header.
 test "logs that are joined have the keys that they have apart" (logs: List<List<LogPiece>>) {
   field = each(Field.word(1), Field.between_tabs(1), Field.json_member("k"))
   texts = logs.map(pieces => pieces.map(piece => piece.bytes).join("") + "\n")
   expect scan(texts.join(""), field).0 == texts.flat_map(text => scan(text, field).0)
+}
+
+// The columns are k, m and n, so a row may have some of their names as its cells.
+type Cell = k | m | n | ann | bob
+type Order = kmn | knm | mkn | mnk | nkm | nmk
+data Row { k: Cell, m: Cell, n: Cell }
+data CsvFile { order: Order, has_mark: Bool, has_quotes: Bool, has_cr: Bool, rows: List<Row> }
+
+const header_row = Row { k: :k, m: :m, n: :n }
+
+// A row that has all three names can't be told from a header.
+fn CsvFile.records(self) -> List<Row> {
+  @rows.filter(row => not [Cell.k, :m, :n].all(name => [row.k, row.m, row.n].has(name)))
+}
+
+fn CsvFile.contents(self) -> Text {
+  var text = if @has_mark { "\u{feff}" } else { "" }
+  for row in [header_row] + @records() {
+    cells = @order.name.bytes.map(column => {
+      cell = if column == 'k' { row.k } else if column == 'm' { row.m } else { row.n }
+      if @has_quotes { "\"{cell.name}\"" } else { "{cell.name}" }
+    })
+
+    text.add(cells.join(",") + if @has_cr { "\r\n" } else { "\n" })
+  }
+
+  text
+}
+
+test "CSV files give the keys that were written, joined or apart" (files: List<CsvFile>) {
+  keys = files.flat_map(file => file.records().map(row => "{row.k.name}"))
+  texts = files.map(file => file.contents())
+  expect scan(texts.join(""), :csv_column("k")) == (keys, Summary {})
+  expect texts.flat_map(text => scan(text, :csv_column("k")).0) == keys
+}
+
+test "a later header has all of the first one's names, even those that are empty or span lines" {
+  expect scan("k,,\n1,,\n,,k\n,,2\nk,k,\n,,3\n", :csv_column("k"))
+    == (["1", "2", "3"], Summary { keyless: Skipped { lines: 1, first_line: 5 } })
+  expect scan("k,\"a\nb\"\n1,x\n\"a\nb\",k\nx,2\n", :csv_column("k")) == (["1", "2"], Summary {})
+  expect scan("k,n\nn,k,k\nk\nN,k\nn ,k\n", :csv_column("k"))
+    == (["N", "n "], Summary { malformed: Skipped { lines: 2, first_line: 2 } })
 }
 
 type Scanned = read(List<Text>, Summary) | refused(Unusable)

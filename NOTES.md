@@ -4,12 +4,11 @@
 - **What is "capped at their width"?** It's read here as the rank, so with `w` remaining bits a rank is at most `w`. Textbook HyperLogLog caps the zeros instead, and allows `w + 1`. The two differ only for a hash whose remaining bits are all zero.
 - **What does a log file look like?** SPEC.md doesn't say. Columns between blanks, columns between tabs, CSV and JSON Lines are the formats chosen.
 - **Should a CSV row have a size limit?** Today a quote that's never closed takes the rest of the file into memory, and its keys are lost, with exit code 1. With a limit, memory would stay small, but a longer row would be skipped even if it's valid.
-- **Should a CSV row that repeats the header begin a new file?** Today it's a row like any other. So when CSV files are joined, the field's name is counted as a key, and a file whose columns are in another order gives the wrong column, with no warning. But a real row can look like the header.
 - **Should a last line with no line ending be skipped?** Today it's a record. If the log is still being written, half a key may be counted, and stay in a saved sketch. Skipping it would lose the last key of a finished log that ends that way.
 - **Is half a surrogate pair in a JSON key malformed?** Today it's read as U+FFFD, so `"\ud83d"` and `"\ud83e"` are one key. Calling it malformed would drop every search term that was cut inside an emoji.
 
 ## Rules that must always hold
-1. A key that has been seen before never changes the count, whichever file, thread or run it comes from.
+1. A key that has been seen before never changes the count, whichever file, thread or run it comes from, and whether logs are joined, rotated or given apart.
 2. A key's register and rank come from its keyed hash alone.
 3. Registers only rise.
 4. When a key raises a register, the count grows by one over the chance that a fresh key would have raised any register just before. Nothing else changes the count.
@@ -23,6 +22,7 @@
 - A line ends with LF or CR LF. A log that's all one line and has a CR in it is refused, since its lines must end with CR alone. In a longer log, such a CR is a blank in `words`, and part of a key in `tsv`.
 - A byte-order mark at the start of any line is dropped, so that logs can be joined. In CSV that's at the start of any row, and a mark inside a quoted cell is kept.
 - A hole is a run of NULs at the very start of an input, as rotation can leave. The input is read, or refused, as if it weren't there. One to three NULs before other bytes aren't a hole.
+- A CSV row whose cells are exactly the header's names, in any order, is a new header. It gives no key and no warning, and later rows follow its order. Only the empty name can be repeated in a header, and a new one has to have it as many times.
 - A JSON number is a key as it's written, so `42` and `"42"` are one key, and `42.0` is another. `true` and `false` are keys too. If a record repeats a name, its last value is used.
 - A field that's missing or empty, or is a JSON null, list or object, is no key. That's reported, but the exit code stays 0. A line with nothing but blanks and tabs is ignored, even in `tsv` and `csv`, where it could have been read as a key of spaces.
 - A line is malformed if it isn't a JSON object, or if it's in a CSV row that's invalid or has the wrong number of cells. Both formats have to be UTF-8. The sketch is still saved.

@@ -189,6 +189,14 @@ fn each_csv_key(take input: io.Reader, name: Str, found: fn([u8])) -> Summary {
       return
     }
 
+    // Files that were joined each have a header, whose names may be in another order.
+    if parsed is :row
+        and rows.names.has(rows.row[index])
+        and rows.row.sorted() == rows.names.sorted() {
+      column = rows.row.find_where(header => header == name)
+      return
+    }
+
     outcome = if parsed is :row { pass_on(rows.row[index].bytes, found) } else { Outcome.malformed }
     for number in row_start..=line_number { summary.note(outcome, number) }
   })

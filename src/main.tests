@@ -119,6 +119,49 @@ test "joined CSV files each follow their own header" with scenarios {
   })
 }
 
+fn counted_skipping(count: Int, lines: Int, first_line: Int) -> CommandResult {
+  warning = "uniques: q.csv: skipped {lines} malformed lines, starting at line {first_line}\n"
+  CommandResult { ..counted(count, warning), exit_code: 1 }
+}
+
+test "a stray quote in CSV costs only its own line" with scenarios {
+  with_tool(() => {
+    write_file(
+      "q.csv",
+      """
+        user,q
+        ann,"red shoes
+        bob,boots
+        cy,"hats, red"
+        dee,"two
+        lines"
+        eve,"open
+        q,user
+        socks,fay
+        caps,bob
+
+        """,
+    )
+    expect run_command("-f user --format csv q.csv") == counted_skipping(4, lines: 2, first_line: 2)
+  })
+}
+
+test "a CSV row with valid quoting and too many cells is skipped whole" with scenarios {
+  with_tool(() => {
+    write_file("q.csv", "user,q\nann,\"one\nbob,two\nthree\",extra\nuser,user\ncy,hats\n")
+    expect run_command("-f user --format csv q.csv") == counted_skipping(2, lines: 3, first_line: 2)
+  })
+}
+
+test "a CSV row may have 10,000 lines, but no more" with scenarios {
+  breaks = "\n".repeat(9998)
+  with_tool(() => {
+    write_file("q.csv", "user,q\nann,\"x{breaks}bob,y\nz\"\ncy,\"x{breaks}dee,y\neve,y\nz\"\n")
+    expect run_command("-f user --format csv q.csv")
+      == counted_skipping(3, lines: 2, first_line: 10_002)
+  })
+}
+
 test "there's no count if a file can't be read" with scenarios {
   with_tool(() => {
     write_file("old.gz", [0x1f, 0x8b, 8])

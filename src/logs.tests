@@ -1,5 +1,6 @@
 import codec
 import system { FakeDisk, FakeStdin }
+import ./csv_model
 
 with Fs, Disk, FileInfo, FileControl = FakeDisk.new()
 
@@ -282,9 +283,8 @@ test "a column is found as a plain reading of each line finds it" (
     }
   }
 
-  skipped = Skipped { lines: keyless.size, first_line: keyless.first() else 0 }
   field = if is_tsv { Field.between_tabs(column) } else { Field.word(column) }
-  expect scan(text, field) == (keys, Summary { keyless: skipped })
+  expect scan(text, field) == (keys, Summary { keyless: skipped(keyless) })
 }
 
 table LogPiece | bytes: Str {
@@ -342,6 +342,63 @@ test "a later header has all of the first one's names, even those that are empty
   expect scan("k,\"a\nb\"\n1,x\n\"a\nb\",k\nx,2\n", :csv_column("k")) == (["1", "2"], Summary {})
   expect scan("k,n\nn,k,k\nk\nN,k\nn ,k\n", :csv_column("k"))
     == (["N", "n "], Summary { malformed: Skipped { lines: 2, first_line: 2 } })
+}
+
+fn skipped(numbers: [Int]) -> Skipped {
+  Skipped { lines: numbers.size, first_line: numbers.first() else 0 }
+}
+
+// In these lines, % stands for a byte that isn't UTF-8.
+fn check_against_model(texts: [Text]) {
+  lines = texts.map(text => text.bytes.replace("%", [0xff]))
+  model = csv_model.read_body(lines, 10_000)
+  expect scan(concat(["k,n\r\n", lines.flat_map(line => concat([line, "\r\n"]))]), :csv_column("k"))
+    == (
+      model.keys,
+      Summary { keyless: skipped(model.keyless), malformed: skipped(model.malformed) },
+    )
+}
+
+// The start and the end of a line are drawn apart, so that rows often span lines.
+table LineStart | text: Str {
+  nothing       | ""
+  blank         | " "
+  key           | "ann"
+  name          | "k"
+  other_name    | "n"
+  marked        | "\u{feff}n"
+  marked_quote  | "\u{feff}\"bob\""
+  opens         | "\"cy"
+  closes        | "di\""
+  quote         | "\""
+  two_quotes    | "\"\""
+  not_utf8      | "%"
+  cr            | "a\rb"
+}
+
+table LineEnd | text: Str {
+  nothing     | ""
+  cell        | ",x"
+  name        | ",k"
+  other_name  | ",n"
+  quoted      | ",\"x\""
+  opens       | ",\"x"
+  closes      | ",x\""
+  extra_cell  | ",x,y"
+  extra_opens | ",x,\"y"
+  cr          | "\r"
+}
+
+test "damaged CSV is read as a plain model reads it" (lines: List<(LineStart, LineEnd)>) {
+  check_against_model(lines.map(((start, end)) => "{start.text}{end.text}"))
+}
+
+test "no good row is lost to a stray quote before it" (numbers: List<u8>, start: LineStart) {
+  keys = numbers.map(number => "{number}")
+  other = each("x", `"x"`, `""`, "\"x\ny\"")
+  rows = keys.map(key => "{key},{other}\n").join("")
+  expect scan("k,n\n{start.text},\"stray\n{rows}", :csv_column("k"))
+    == (keys, Summary { malformed: Skipped { lines: 1, first_line: 2 } })
 }
 
 type Scanned = read(List<Text>, Summary) | refused(Unusable)

@@ -46,12 +46,18 @@ tsv() { repeat '' '&\tx\n\t&\n'; }
 jsonl() { repeat '' '{"1":&}\n{"n":&}\n&\n'; }
 csv() { repeat '1,n\n' '&,x\n,&\n&\n'; }
 csv_with_line_breaks() { repeat '1,n\n' '&,"x\n&"'; }
+joined_csv() { repeat '1,n\n' '&,x\nn,1\n1,n'; }
+after_stray_quote() { repeat '1,n\nann,"red shoes\n' '&,x'; }
+many_stray_quotes() { repeat '1,n\n' '&,"x\n&,x'; }
 
 expect_no_growth words 0 words
 expect_no_growth tsv 0 tsv
 expect_no_growth jsonl 1 jsonl
 expect_no_growth csv 1 csv
 expect_no_growth csv 0 csv_with_line_breaks
+expect_no_growth csv 0 joined_csv
+expect_no_growth csv 1 after_stray_quote
+expect_no_growth csv 1 many_stray_quotes
 
 # Here it's the hole that grows, to 60 MB. The log that $after_hole prints stays short.
 hole() {

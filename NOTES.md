@@ -3,7 +3,6 @@
 ## Open questions
 - **What is "capped at their width"?** It's read here as the rank, so with `w` remaining bits a rank is at most `w`. Textbook HyperLogLog caps the zeros instead, and allows `w + 1`. The two differ only for a hash whose remaining bits are all zero.
 - **What does a log file look like?** SPEC.md doesn't say. Columns between blanks, columns between tabs, CSV and JSON Lines are the formats chosen.
-- **Should a CSV row have a size limit?** Today a quote that's never closed takes the rest of the file into memory, and its keys are lost, with exit code 1. With a limit, memory would stay small, but a longer row would be skipped even if it's valid.
 - **Should a last line with no line ending be skipped?** Today it's a record. If the log is still being written, half a key may be counted, and stay in a saved sketch. Skipping it would lose the last key of a finished log that ends that way.
 - **Is half a surrogate pair in a JSON key malformed?** Today it's read as U+FFFD, so `"\ud83d"` and `"\ud83e"` are one key. Calling it malformed would drop every search term that was cut inside an emoji.
 
@@ -26,11 +25,12 @@
 - A JSON number is a key as it's written, so `42` and `"42"` are one key, and `42.0` is another. `true` and `false` are keys too. If a record repeats a name, its last value is used.
 - A field that's missing or empty, or is a JSON null, list or object, is no key. That's reported, but the exit code stays 0. A line with nothing but blanks and tabs is ignored, even in `tsv` and `csv`, where it could have been read as a key of spaces.
 - A line is malformed if it isn't a JSON object, or if it's in a CSV row that's invalid or has the wrong number of cells. Both formats have to be UTF-8. The sketch is still saved.
-- A run fails, and saves nothing, if any input can't be read, begins as a compressed file, UTF-16, UTF-32 or a saved sketch does, is binary, or is CSV whose header is invalid or lacks the field.
+- If a CSV row that spans lines has invalid quoting, or is still open at the end of the input or of its 10,000th line, only its first line is malformed, and reading begins again at its second. A quote is invalid inside an unquoted cell, or if it closes a cell and anything but a comma or the line's ending follows it. A row with valid quoting and another fault is skipped whole. Warnings give the input's own line numbers.
+- A run fails, and saves nothing, if any input can't be read, begins as a compressed file, UTF-16, UTF-32 or a saved sketch does, is binary, or is CSV whose first header is invalid or lacks the field.
 - A pipe can be named only once, by whatever name, so `- /dev/stdin` is refused. A file can be named any number of times.
 - The compressed files that are recognized are those of gzip, compress, Zstandard, LZ4, xz, lzma, bzip2 and zip. Any other input is binary if it has a NUL in its first 4,096 bytes after any hole. A later NUL is a byte like any other.
 - UTF-16 and UTF-32 are recognized by a byte-order mark, or by a mix of NULs and other bytes in the first four after any hole. So UTF-16 that has no mark, and begins with two characters beyond Latin-1, is usually refused as binary.
-- Records have no size limit, except that the JSON parser can't take a line of 1 GiB or more, which is reported as malformed. Each thread holds one record in memory, which after an unclosed CSV quote may be the rest of the file.
+- A line has no size limit, except that the JSON parser can't take a line of 1 GiB or more, which is reported as malformed. Each thread holds one record in memory, or after an open CSV quote, up to 10,000 lines.
 - `--save` never replaces a file, and `--resume` never starts a new sketch. They can't be given together.
 - A sketch keeps its secret and its precision, and only its owner may read its file. It doesn't keep the field or the format, since those may change from one log to the next.
 - If two runs add to one sketch at once, the one that finishes second fails and has to be run again, because running counts can't be merged.

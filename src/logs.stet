@@ -1,8 +1,8 @@
-// Finds the keys in a log file. Only one record is in memory at a time.
-import csv
+// Finds the keys in a log file. Only one record is in memory at a time, or in CSV, the lines that
+// may turn out to be one.
 import io
 import json
-import system
+import ./csv_rows { Row, Rows }
 import ./saving
 
 pub type Column = Int where it >= 1
@@ -132,7 +132,7 @@ fn each_record(take input: io.Reader, handle: fn([u8]) -> Outcome) -> Summary {
 }
 
 // Logs that were joined, as by zcat, have each one's byte-order mark at the start of a line.
-fn without_marks(line: [u8]) -> [u8] {
+pub fn without_marks(line: [u8]) -> [u8] {
   var rest = line
   while rest.strip_prefix("\u{feff}") is some(after) { rest = after }
   rest
@@ -167,44 +167,54 @@ fn find_member(record: json.Node, name: Str) -> json.Node {
   node
 }
 
-// A quoted cell can hold line breaks, so a row that's skipped may be several lines.
-fn each_csv_key(take input: io.Reader, name: Str, found: fn([u8])) -> Summary {
-  var rows = csv.named_line_reader(',')
-  rows.max_row_bytes = system.no_limit
-  var summary = Summary {}, line_number = 0, row_start = 0, column: Int? = none
-  input.each_line(line => {
-    line_number += 1
-    var text = line
-    if not rows.is_mid_row() {
-      text = without_marks(line)
-      if text.trim().is_empty() { return }
-      row_start = line_number
-    }
+const max_row_lines = 10_000
 
-    parsed = rows.add_line(text)
-    if rows.is_mid_row() { return }
-    index = column else {
-      if parsed is :invalid(_) { fail Unusable.bad_header }
-      column = rows.names.find_where(header => header == name) else fail Unusable.no_such_column
-      return
-    }
+// The names are sorted, and `column` is where the latest header has the field.
+type Header { names: List<Text>, column: Size }
 
-    // Files that were joined each have a header, whose names may be in another order.
-    if parsed is :row
-        and rows.names.has(rows.row[index])
-        and rows.row.sorted() == rows.names.sorted() {
-      column = rows.row.find_where(header => header == name)
-      return
-    }
+fn Header.new(cells: [Text], name: Str) -> Header {
+  named = cells.filter(cell => not cell.is_empty())
+  if Set.of(named).size < named.size { fail Unusable.bad_header }
+  column = cells.find_where(cell => cell == name) else fail Unusable.no_such_column
+  Header { names: cells.sorted(), column }
+}
 
-    outcome = if parsed is :row { pass_on(rows.row[index].bytes, found) } else { Outcome.malformed }
-    for number in row_start..=line_number { summary.note(outcome, number) }
-  })
+// Files that were joined each have a header, whose names may be in another order. The first test
+// spares nearly every row the sort.
+fn Header.is_repeated_by(self, cells: [Text]) -> Bool {
+  @names.has(cells[@column]) and cells.sorted() == @names
+}
 
-  if rows.is_mid_row() {
-    if column is none { fail Unusable.bad_header }
-    for number in row_start..=line_number { summary.note(:malformed, number) }
+fn read_row(row: Row, name: Str, edit header: Header?, edit summary: Summary, found: fn([u8])) {
+  current = header else {
+    header = Header.new(row.cells else fail Unusable.bad_header, name)
+    return
   }
 
+  if row.cells is some(cells) and current.is_repeated_by(cells) {
+    header = Header.new(cells, name)
+    return
+  }
+
+  outcome = if row.cells is some(cells) {
+    pass_on(cells[current.column].bytes, found)
+  } else {
+    Outcome.malformed
+  }
+
+  for number in row.first_line..=row.last_line { summary.note(outcome, number) }
+}
+
+fn each_csv_key(
+  take input: io.Reader,
+  name: Str,
+  found: fn([u8]),
+  max_lines: Int = max_row_lines,
+) -> Summary {
+  var rows = Rows.new(max_lines), header: Header? = none, summary = Summary {}
+  input.each_line(
+    line => rows.add_line(line, row => read_row(row, name, edit header, edit summary, found))
+  )
+  rows.finish(row => read_row(row, name, edit header, edit summary, found))
   summary
 }

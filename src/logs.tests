@@ -1,4 +1,5 @@
 import codec
+import csv
 import system { FakeDisk, FakeStdin }
 import ./csv_model
 
@@ -154,11 +155,11 @@ test "a CSV key is found by its header, and loses its quotes" {
 }
 
 test "every line of a bad CSV row is counted as skipped" {
-  text = "n,term\n1,\n2\n3,a,b\n4,hat\n5,\"cut\n6,\"x\" y\n7,cap\n8,\"open\n9,lost\n"
+  text = "n,term\n1,\n2\n3,a,b\n4,hat\n5,\"cut\n6,\"x\" y\n7,cap\n8,\"open\n9,kept\n"
   (keys, summary) = scan(text, :csv_column("term"))
-  expect keys == ["hat", "cap"]
+  expect keys == ["hat", "cap", "kept"]
   expect summary.keyless == Skipped { lines: 1, first_line: 2 }
-  expect summary.malformed == Skipped { lines: 6, first_line: 3 }
+  expect summary.malformed == Skipped { lines: 5, first_line: 3 }
 }
 
 test "a CSV file needs a header that has the field, unless it's empty" {
@@ -166,6 +167,8 @@ test "a CSV file needs a header that has the field, unless it's empty" {
   expect scan("n,word\n", :csv_column("term")) fails Unusable.no_such_column
   expect scan("term,term\na,b\n", :csv_column("term")) fails Unusable.bad_header
   expect scan("term,\"n\na,b\n", :csv_column("term")) fails Unusable.bad_header
+  expect scan("\"n\nterm\n\"a\"\n", :csv_column("term")) fails Unusable.bad_header
+  expect scan("term,\"{"\n".repeat(10_000)}\"\n", :csv_column("term")) fails Unusable.bad_header
 }
 
 // A key may have a NUL, but not near the start of its log.
@@ -305,13 +308,13 @@ test "logs that are joined have the keys that they have apart" (logs: List<List<
 // The columns are k, m and n, so a row may have some of their names as its cells.
 type Cell = k | m | n | ann | bob
 type Order = kmn | knm | mkn | mnk | nkm | nmk
-data Row { k: Cell, m: Cell, n: Cell }
-data CsvFile { order: Order, has_mark: Bool, has_quotes: Bool, has_cr: Bool, rows: List<Row> }
+data Record { k: Cell, m: Cell, n: Cell }
+data CsvFile { order: Order, has_mark: Bool, has_quotes: Bool, has_cr: Bool, rows: List<Record> }
 
-const header_row = Row { k: :k, m: :m, n: :n }
+const header_row = Record { k: :k, m: :m, n: :n }
 
 // A row that has all three names can't be told from a header.
-fn CsvFile.records(self) -> List<Row> {
+fn CsvFile.records(self) -> List<Record> {
   @rows.filter(row => not [Cell.k, :m, :n].all(name => [row.k, row.m, row.n].has(name)))
 }
 
@@ -349,14 +352,15 @@ fn skipped(numbers: [Int]) -> Skipped {
 }
 
 // In these lines, % stands for a byte that isn't UTF-8.
-fn check_against_model(texts: [Text]) {
+fn check_against_model(texts: [Text], max_lines: Int) {
   lines = texts.map(text => text.bytes.replace("%", [0xff]))
-  model = csv_model.read_body(lines, 10_000)
-  expect scan(concat(["k,n\r\n", lines.flat_map(line => concat([line, "\r\n"]))]), :csv_column("k"))
-    == (
-      model.keys,
-      Summary { keyless: skipped(model.keyless), malformed: skipped(model.malformed) },
-    )
+  io.save("log", concat(["k,n\r\n", lines.flat_map(line => concat([line, "\r\n"]))]))
+  var keys = List<Text>()
+  summary = each_csv_key(io.reader("log"), "k", key => keys.push(key.utf8_lossy()), max_lines)
+
+  model = csv_model.read_body(lines, max_lines)
+  expect keys == model.keys
+  expect summary == Summary { keyless: skipped(model.keyless), malformed: skipped(model.malformed) }
 }
 
 // The start and the end of a line are drawn apart, so that rows often span lines.
@@ -390,7 +394,14 @@ table LineEnd | text: Str {
 }
 
 test "damaged CSV is read as a plain model reads it" (lines: List<(LineStart, LineEnd)>) {
-  check_against_model(lines.map(((start, end)) => "{start.text}{end.text}"))
+  check_against_model(lines.map(((start, end)) => "{start.text}{end.text}"), each(2, 3, 10_000))
+}
+
+// The parser reports only one of a row's faults, and invalid quoting has to be the one.
+test "a row with several faults is read again only if its quoting is one of them" {
+  first = each(`a,"x`, `%,"x`, "a\rb,\"x", `a,b,c,"x`, `a"b,"x`)
+  last = each(`y"`, `%"`, `y"z`, `y",z`, `y",z,z"z`, `y",z,"z"z`, "y\"\r", `y,"z`, `y","z`)
+  check_against_model([first, "\u{feff}ann,1", " ", last, `bob"`, "cy,1"], each(4, 10_000))
 }
 
 test "no good row is lost to a stray quote before it" (numbers: List<u8>, start: LineStart) {

@@ -13,7 +13,8 @@ pub type Rows {
   width: Int? = none,  // how many cells the first row had
   line_number: Int = 0,
   row_start: Int = 0,
-  later_lines: List<u8> = [],  // the open row's lines after its first, each with an LF before it
+  later_lines: List<u8> = [],    // the open row's lines after its first, each with an LF before it
+  waiting: List<List<u8>> = [],  // the lines to read again, with the next one last
 }
 
 pub fn Rows.new(max_row_lines: Int) -> Rows { Rows { max_row_lines, parser: new_parser(none) } }
@@ -30,6 +31,23 @@ fn new_parser(width: Int?) -> csv.LineReader {
 
 // Passes on each row that this line completes.
 pub fn Rows.add_line<E>(edit self, line: [u8], handle: fn(Row) fails E) {
+  @read_line(line, handle)
+  @read_waiting(handle)
+}
+
+// Passes on the rows that are left at the end of the input.
+pub fn Rows.finish<E>(edit self, handle: fn(Row) fails E) {
+  while @parser.is_mid_row() {
+    @give_up_row(handle)
+    @read_waiting(handle)
+  }
+}
+
+fn Rows.read_waiting<E>(edit self, handle: fn(Row) fails E) {
+  while @waiting.pop() is some(line) { @read_line(line, handle) }
+}
+
+fn Rows.read_line<E>(edit self, line: [u8], handle: fn(Row) fails E) {
   @line_number += 1
   var text = line
   if @parser.is_mid_row() {
@@ -43,8 +61,8 @@ pub fn Rows.add_line<E>(edit self, line: [u8], handle: fn(Row) fails E) {
   }
 
   match @parser.add_line(text) {
-    :need_input => if @line_number - @row_start + 1 >= @max_row_lines { @reread(handle) }
-    :invalid(:bare_quote | :text_after_quote) => @reread(handle)
+    :need_input => if @line_number - @row_start + 1 >= @max_row_lines { @give_up_row(handle) }
+    :invalid(:bare_quote | :text_after_quote) => @give_up_row(handle)
     :invalid(_) => handle(Row { cells: none, first_line: @row_start, last_line: @line_number })
     :row => {
       if @width is none {
@@ -58,21 +76,16 @@ pub fn Rows.add_line<E>(edit self, line: [u8], handle: fn(Row) fails E) {
   }
 }
 
-// Call this at the end of the input.
-pub fn Rows.finish<E>(edit self, handle: fn(Row) fails E) {
-  while @parser.is_mid_row() { @reread(handle) }
-}
-
-// Gives up on a row. Only its first line is malformed, and the rest are read again. The parser
-// would do that itself, but it wouldn't drop their marks or pass over lines of blanks.
-//
-// A line that left the quote open has an even number of quotes, so it can't open one of its own.
-// So no line is read more than twice, and the recursion is shallow.
-fn Rows.reread<E>(edit self, handle: fn(Row) fails E) {
+// Only the row's first line is malformed, and the rest are read again. The parser would do that
+// itself, but it wouldn't drop their marks or pass over lines of blanks. A line that left the quote
+// open has an even number of quotes and can't open another, so none is read more than twice.
+fn Rows.give_up_row<E>(edit self, handle: fn(Row) fails E) {
   handle(Row { cells: none, first_line: @row_start, last_line: @row_start })
   @parser = new_parser(@width)
   @line_number = @row_start
-  held = replace(edit @later_lines, [])
-  lines = held.strip_prefix("\n") else return
-  for line in lines.split('\n') { @add_line(line, handle) }
+  var rest = @later_lines[..]
+  while rest.cut_last('\n') is (before, some(line)) {
+    @waiting.push(copy line)
+    rest = before
+  }
 }

@@ -1,10 +1,7 @@
 # Notes
 
 ## Open questions
-- **What is "capped at their width"?** It's read here as the rank, so with `w` remaining bits a rank is at most `w`. Textbook HyperLogLog caps the zeros instead, and allows `w + 1`. The two differ only for a hash whose remaining bits are all zero.
-- **What does a log file look like?** SPEC.md doesn't say. Columns between blanks, columns between tabs, CSV and JSON Lines are the formats chosen.
-- **Should a last line with no line ending be skipped?** Today it's a record. If the log is still being written, half a key may be counted, and stay in a saved sketch. Skipping it would lose the last key of a finished log that ends that way.
-- **Is half a surrogate pair in a JSON key malformed?** Today it's read as U+FFFD, so `"\ud83d"` and `"\ud83e"` are one key. Calling it malformed would drop every search term that was cut inside an emoji.
+- **Should a hole be dropped in the middle of joined logs?** `cat old.log rotated.log` moves the second log's hole away from the start. The owner asked that a later NUL be left as it is, so it's refused as binary in the first 4,096 bytes, and after that it sticks to the next key, which then counts again. That's an exception to rule 1. Dropping NULs at the start of any line would close it, but would change keys that really begin with one.
 
 ## Rules that must always hold
 1. A key that has been seen before never changes the count, whichever file, thread or run it comes from, and whether logs are joined, rotated or given apart.
@@ -15,14 +12,16 @@
 6. A resumed sketch carries on exactly where it stopped, and a failed, killed or simultaneous run never loses what was saved.
 7. A count never looks complete when some of the input couldn't be read.
 8. Memory doesn't grow with the number of records.
+9. A refused input leaves a saved sketch as it was.
 
 ## Other rules
+- It's the rank that's capped at the width, so with `w` remaining bits a rank is at most `w`.
 - Keys are compared byte for byte, with no trimming or change of case. CSV quotes and JSON escapes are undone first, and a CR LF inside a CSV cell is read as LF.
-- A line ends with LF or CR LF. A log that's all one line and has a CR in it is refused, since its lines must end with CR alone. In a longer log, such a CR is a blank in `words`, and part of a key in `tsv`.
+- A line ends with LF or CR LF, and a last line with no ending is a record too. A log that's all one line and has a CR in it is refused, since its lines must end with CR alone. In a longer log, such a CR is a blank in `words`, and part of a key in `tsv`.
 - A byte-order mark at the start of any line is dropped, so that logs can be joined. In CSV that's at the start of any row, and a mark inside a quoted cell is kept.
 - A hole is a run of NULs at the very start of an input, as rotation can leave. The input is read, or refused, as if it weren't there. One to three NULs before other bytes aren't a hole.
 - A CSV row whose cells are exactly the header's names, in any order, is a new header. It gives no key and no warning, and later rows follow its order. Only the empty name can be repeated in a header, and a new one has to have it as many times.
-- A JSON number is a key as it's written, so `42` and `"42"` are one key, and `42.0` is another. `true` and `false` are keys too. If a record repeats a name, its last value is used.
+- A JSON number is a key as it's written, so `42` and `"42"` are one key, and `42.0` is another. `true` and `false` are keys too. If a record repeats a name, its last value is used. Half a surrogate pair reads as U+FFFD.
 - A field that's missing or empty, or is a JSON null, list or object, is no key. That's reported, but the exit code stays 0. A line with nothing but blanks and tabs is ignored, even in `tsv` and `csv`, where it could have been read as a key of spaces.
 - A line is malformed if it isn't a JSON object, or if it's in a CSV row that's invalid or has the wrong number of cells. Both formats have to be UTF-8. The sketch is still saved.
 - If a CSV row that spans lines has invalid quoting, or is still open at the end of the input or of its 10,000th line, only its first line is malformed, and reading begins again at its second. A quote is invalid inside an unquoted cell, or if it closes a cell and anything but a comma or the line's ending follows it. A row with valid quoting and another fault is skipped whole. Warnings give the input's own line numbers.

@@ -136,6 +136,11 @@ test "a JSON number isn't rounded" {
   expect scan(`{"id":12345678901234567891}`, :json_member("id")).0 == ["12345678901234567891"]
 }
 
+test "half a surrogate pair reads as U+FFFD" {
+  lines = [`{"id":"a\ud83d"}`, `{"id":"a\ude00"}`]
+  expect scan(lines.join("\n"), :json_member("id")) == (["a\u{fffd}", "a\u{fffd}"], Summary {})
+}
+
 test "dots lead inside JSON objects" {
   lines = [`{"user":{"id":"ann"}}`, `{"user.id":"bob","user":{"id":"cy"}}`, `{"user":{"id":true}}`]
   expect scan(lines.join("\n"), :json_member("user.id")) == (["ann", "bob", "true"], Summary {})

@@ -1,18 +1,19 @@
 # Notes
 
 ## Open questions
-- **Should a hole be dropped in the middle of joined logs?** `cat old.log rotated.log` moves the second log's hole away from the start. The owner asked that a later NUL be left as it is, so it's refused as binary in the first 4,096 bytes, and after that it sticks to the next key, which then counts again. That's an exception to rule 1. Dropping NULs at the start of any line would close it, but would change keys that really begin with one.
+- **Should `--resume s --prefix 10`, with no log, need `--by`?** The owner said that `--prefix` needs `--by`, and that printing a saved report doesn't. It's refused for now, and works with both options or with neither.
 
 ## Rules that must always hold
-1. A key that has been seen before never changes the count, whichever file, thread or run it comes from, and whether logs are joined, rotated or given apart.
+1. A key that has been seen before never changes the count, whichever file, thread or run it comes from, and whether logs are joined, rotated or given apart. A key that a group has seen changes nothing when it comes in that group again.
 2. A key's register and rank come from its keyed hash alone.
 3. Registers only rise.
 4. When a key raises a register, the count grows by one over the chance that a fresh key would have raised any register just before. Nothing else changes the count.
-5. Threads give a result that feeding the same keys one at a time, in some order, would give.
+5. Threads give the total and the groups that feeding the same records one at a time, in one order, would give.
 6. A resumed sketch carries on exactly where it stopped, and a failed, killed or simultaneous run never loses what was saved.
 7. A count never looks complete when some of the input couldn't be read.
-8. Memory doesn't grow with the number of records.
+8. Memory grows with the groups, and never with the number of records.
 9. A refused input leaves a saved sketch as it was.
+10. A group's count and error are exactly what its records alone would give, with the same secret and order. The total is exactly what it would be without `--by`.
 
 ## Other rules
 - It's the rank that's capped at the width, so with `w` remaining bits a rank is at most `w`.
@@ -20,17 +21,25 @@
 - A line ends with LF or CR LF, and a last line with no ending is a record too. A log that's all one line and has a CR in it is refused, since its lines must end with CR alone. In a longer log, such a CR is a blank in `words`, and part of a key in `tsv`.
 - A byte-order mark at the start of any line is dropped, so that logs can be joined. In CSV that's at the start of any row, and a mark inside a quoted cell is kept.
 - A hole is a run of NULs at the very start of an input, as rotation can leave. The input is read, or refused, as if it weren't there. One to three NULs before other bytes aren't a hole.
+- Past the first 4,096 bytes after that hole, a run of NULs of any length at the start of a line is a hole too, even inside a quoted cell. It has to be the very first thing in its line, so NULs after a byte-order mark are kept.
 - A CSV row whose cells are exactly the header's names, in any order, is a new header. It gives no key and no warning, and later rows follow its order. Only the empty name can be repeated in a header, and a new one has to have it as many times.
 - A JSON number is a key as it's written, so `42` and `"42"` are one key, and `42.0` is another. `true` and `false` are keys too. If a record repeats a name, its last value is used. Half a surrogate pair reads as U+FFFD.
 - A field that's missing or empty, or is a JSON null, list or object, is no key. That's reported, but the exit code stays 0. A line with nothing but blanks and tabs is ignored, even in `tsv` and `csv`, where it could have been read as a key of spaces.
 - A line is malformed if it isn't a JSON object, or if it's in a CSV row that's invalid or has the wrong number of cells. Both formats have to be UTF-8. The sketch is still saved.
 - If a CSV row that spans lines has invalid quoting, or is still open at the end of the input or of its 10,000th line, only its first line is malformed, and reading begins again at its second. A quote is invalid inside an unquoted cell, or if it closes a cell and anything but a comma or the line's ending follows it. A row with valid quoting and another fault is skipped whole. Warnings give the input's own line numbers.
-- A run fails, and saves nothing, if any input can't be read, begins as a compressed file, UTF-16, UTF-32 or a saved sketch does, is binary, or is CSV whose first header is invalid or lacks the field.
+- A run fails, and saves nothing, if any input can't be read, begins as a compressed file, UTF-16, UTF-32 or a saved sketch does, is binary, or is CSV whose first header is invalid or lacks the field of `--field` or `--by`.
 - A pipe can be named only once, by whatever name, so `- /dev/stdin` is refused. A file can be named any number of times.
-- The compressed files that are recognized are those of gzip, compress, Zstandard, LZ4, xz, lzma, bzip2 and zip. Any other input is binary if it has a NUL in its first 4,096 bytes after any hole. A later NUL is a byte like any other.
+- The compressed files that are recognized are those of gzip, compress, Zstandard, LZ4, xz, lzma, bzip2 and zip. Any other input is binary if it has a NUL in its first 4,096 bytes after any hole. A later NUL that isn't in a hole is a byte like any other.
 - UTF-16 and UTF-32 are recognized by a byte-order mark, or by a mix of NULs and other bytes in the first four after any hole. So UTF-16 that has no mark, and begins with two characters beyond Latin-1, is usually refused as binary.
 - A line has no size limit, except that the JSON parser can't take a line of 1 GiB or more, which is reported as malformed. Each thread holds one record in memory, or after an open CSV quote, up to 10,000 lines.
 - `--save` never replaces a file, and `--resume` never starts a new sketch. They can't be given together.
-- A sketch keeps its secret and its precision, and only its owner may read its file. It doesn't keep the field or the format, since those may change from one log to the next.
+- A sketch keeps its secret and its precision, and only its owner may read its file. It doesn't keep the fields or the format, since those may change from one log to the next.
 - If two runs add to one sketch at once, the one that finishes second fails and has to be run again, because running counts can't be merged.
 - The sketch is saved before the count is printed. Repeating a run is always safe.
+
+### Groups
+- A group's value is read and compared as a key is. A record with a key and no such value is in the group with the empty name, with no warning. A keyless or malformed record makes no group.
+- `--prefix N` keeps a value's first N characters, each a code point or a byte that isn't part of valid UTF-8. It needs `--by`, and never cuts a key. A name has no size limit.
+- Groups are reported in the order of their names' bytes, before escaping. A backslash is written `\\`. Each byte of a control character (U+0000 to U+001F, U+007F to U+009F), and each byte that isn't part of valid UTF-8, is written `\x` and two lowercase hex digits.
+- A sketch at precision N holds at most 2^(28 − N) groups, and never more than 65,536, counting saved groups and the empty name. One more fails the run, and nothing is saved.
+- Whether a sketch is grouped, and its prefix, are fixed when it's made, even if it has no groups yet. Adding logs to a grouped one needs `--by`. An ungrouped one refuses `--by`, even with no log.

@@ -46,8 +46,13 @@ fn unmarked(line: [u8]) -> [u8] {
   if line.starts_with("\u{feff}") { unmarked(line[3..]) } else { line }
 }
 
+fn without_hole(line: [u8]) -> [u8] {
+  if line.starts_with("\0") { without_hole(line[1..]) } else { line }
+}
+
 // Reads the lines that follow the header "k,n", whose field is k.
-pub fn read_body(lines: [List<u8>], max_row_lines: Int) -> Reading {
+pub fn read_body(written: [List<u8>], max_row_lines: Int) -> Reading {
+  lines = written.map(line => copy without_hole(line))
   var reading = Reading {}, done = 0, column = 0
   while done < lines.size {
     number = done + 2

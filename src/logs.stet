@@ -3,6 +3,7 @@
 import io
 import json
 import ./csv_rows { Row, Rows }
+import ./lines
 import ./saving
 
 pub type Column = Int where it >= 1
@@ -74,9 +75,7 @@ const widest_char_size = 4
 fn skip_hole(edit input: io.Reader) {
   _ = input.fill(widest_char_size)
   if input.buffered().first_items(widest_char_size).any(byte => byte != 0) { return }
-  while input.fill(1) > 0 and input.buffered()[0] == 0 {
-    input.skip(input.buffered().skip(0, "\0"))
-  }
+  _ = lines.skip_nuls(edit input)
 }
 
 // Whether an input is a log is judged by this many bytes, after any hole.
@@ -86,9 +85,7 @@ const start_size = 4096
 pub fn each_key(take input: io.Reader, field: Field, found: fn([u8])) -> Summary {
   // It returns only if it read to the end of the input, and no read failed.
   claim if succeeds {
-    io.Reader.each_line returned _
-      and io.Reader.each_line never failed
-      and io.Reader.fill never failed
+    last io.Reader.fill returned 0 and io.Reader.fill never failed
   }
 
   skip_hole(edit input)
@@ -120,7 +117,7 @@ fn pass_on(key: [u8]?, found: fn([u8])) -> Outcome {
 // Reads a format that has a record on each line.
 fn each_record(take input: io.Reader, handle: fn([u8]) -> Outcome) -> Summary {
   var summary = Summary {}, line_number = 0, is_one_line_with_cr = false
-  input.each_line(line => {
+  lines.for_each(input, line => {
     line_number += 1
     is_one_line_with_cr = line_number == 1 and line.has('\r')
     record = without_marks(line)
@@ -212,8 +209,9 @@ fn each_csv_key(
   max_lines: Int = max_row_lines,
 ) -> Summary {
   var rows = Rows.new(max_lines), header: Header? = none, summary = Summary {}
-  input.each_line(
-    line => rows.add_line(line, row => read_row(row, name, edit header, edit summary, found))
+  lines.for_each(
+    input,
+    line => rows.add_line(line, row => read_row(row, name, edit header, edit summary, found)),
   )
   rows.finish(row => read_row(row, name, edit header, edit summary, found))
   summary

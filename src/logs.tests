@@ -179,15 +179,20 @@ test "a CSV file needs a header that has the field, unless it's empty" {
 // A key may have a NUL, but not near the start of its log.
 fn after_blank_start(log: [u8]) -> List<u8> { concat(["\n".repeat(4096), log]) }
 
+fn without_later_holes(cell: Str) -> Text {
+  if cell.contains("\n\0") { without_later_holes(cell.replace("\n\0", "\n")) } else { copy cell }
+}
+
 test "whatever text is written as a key is read back" (keys: List<Text>) {
   expected = keys.filter(key => not key.is_empty())
   var writer = csv.Writer.for_programs(',')
   writer.write_row(["n", "key"])
   for key in keys { writer.write_row(["1", key]) }
 
-  // A line break inside a cell is read as LF, however the file ends its lines.
+  // A line break inside a cell is read as LF, however the file ends its lines. NULs that follow one
+  // are a hole.
   expect scan(after_blank_start(writer.take_text()), :csv_column("key")).0
-    == expected.map(key => key.replace("\r\n", "\n"))
+    == expected.map(key => without_later_holes(key.replace("\r\n", "\n")))
 
   lines = keys.map(key => json.object().text("key", key).finish())
   expect scan(lines.join("\n"), :json_member("key")).0 == expected
@@ -398,8 +403,12 @@ table LineEnd | text: Str {
   cr          | "\r"
 }
 
-test "damaged CSV is read as a plain model reads it" (lines: List<(LineStart, LineEnd)>) {
-  check_against_model(lines.map(((start, end)) => "{start.text}{end.text}"), each(2, 3, 10_000))
+test "damaged CSV is read as a plain model reads it" (lines: List<(Bool, LineStart, LineEnd)>) {
+  texts = lines.map(((has_hole, start, end)) => {
+    "{if has_hole { "\0\0" } else { "" }}{start.text}{end.text}"
+  })
+
+  check_against_model(texts, each(2, 3, 10_000))
 }
 
 // The parser reports only one of a row's faults, and invalid quoting has to be the one.
@@ -456,6 +465,33 @@ test "a hole is dropped even if a pipe delivers it a byte at a time"
   var keys = List<Text>()
   _ = each_key(io.stdin(), :word(1), key => keys.push(key.utf8_lossy()))
   expect keys == ["ann"]
+}
+
+test "logs with holes give the same keys joined as apart, once the start is past" (
+  logs: List<(u8, List<LogPiece>)>,
+) {
+  field = each(Field.word(1), Field.between_tabs(1), Field.json_member("k"))
+  var holed = List<u8>(), whole = List<u8>()
+  for (hole, pieces) in logs {
+    text = pieces.map(piece => piece.bytes).join("") + "\n"
+    holed.extend(concat([nuls(hole), text]))
+    whole.extend(text)
+  }
+
+  expect scan(after_blank_start(holed), field) == scan(after_blank_start(whole), field)
+}
+
+test "a later hole is dropped from a CSV header, a row, a quoted cell and a line that's read again" {
+  hole = "\0".repeat(each(1, 100_000))
+  text = "k,n\n{hole}\u{feff}n,k\n{hole}1,\"a\n{hole}b\"\n2,\"stray\n{hole}3,c\0\n{hole}"
+  expect scan(after_blank_start(text), :csv_column("k"))
+    == (["a\nb", "c\0"], Summary { malformed: Skipped { lines: 1, first_line: 4101 } })
+}
+
+test "a later hole is refused if it begins in the first 4,096 bytes" {
+  field = each(every_format)
+  expect scan(concat(["\n".repeat(4095), nuls(8), "k\n"]), field) fails Unusable.binary
+  expect scan(after_blank_start(nuls(8)), field) == ([], Summary {})
 }
 
 // A NUL in the first four bytes has rules of its own.

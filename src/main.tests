@@ -192,6 +192,11 @@ test "a key counts once in a log that rotation left with a hole" with scenarios 
   with_tool(() => expect run_command("-f 1 -", input: "{hole}ann\nbob\nann\n") == counted(2))
 }
 
+test "a key counts once when a log with a hole is joined after another" with scenarios {
+  joined = "ann\n".repeat(1024) + "{nuls(each(1, 8, 5000))}ann\nbob\n"
+  with_tool(() => expect run_command("-f 1 -", input: joined) == counted(2))
+}
+
 const binary = "it looks binary, since it has a NUL near its start, so unpack or clean it first"
 
 test "a tar file is refused, and nothing is saved" with scenarios {

@@ -68,3 +68,16 @@ hole() {
 
 for after_hole in words tsv; do expect_no_growth $after_hole 0 hole; done
 for after_hole in jsonl csv; do expect_no_growth $after_hole 1 hole; done
+
+# So does one that joining has put in the middle, here inside a quoted cell if it's CSV.
+later_hole() {
+  hole_size=$((keys * 20))
+  keys=$short
+  $around_hole
+  printf 'ann,"x\n'
+  head -c $hole_size /dev/zero
+  printf 'y"\n'
+}
+
+for around_hole in words tsv; do expect_no_growth $around_hole 0 later_hole; done
+for around_hole in jsonl csv; do expect_no_growth $around_hole 1 later_hole; done

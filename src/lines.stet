@@ -1,0 +1,40 @@
+// Divides a log into lines. Rotation can leave a hole, which is a run of NULs at the start of a
+// log, so logs that were joined may have one at the start of any line. A hole may be larger than
+// memory, so it has to be passed over before its line is gathered, which io.Reader.each_line can't
+// do.
+import io
+
+// Passes over any NULs, and returns whether there's more input after them.
+pub inline fn skip_nuls(edit input: io.Reader) -> Bool {
+  while input.fill(1) > 0 {
+    if input.buffered()[0] != 0 { return true }
+    input.skip(input.buffered().skip(0, "\0"))
+  }
+
+  false
+}
+
+// Passes on each line, without its hole and without its LF or CR LF.
+pub fn for_each<E>(take input: io.Reader, handle: fn([u8]) fails E | io.Error) {
+  while skip_nuls(edit input) {
+    size = fill_line(edit input)
+    handle(without_ending(input.buffered()[..size]))
+    input.skip(size)
+  }
+}
+
+// Reads until the next line is buffered, and returns its size, with its ending.
+inline fn fill_line(edit input: io.Reader) -> Int {
+  var searched = 0
+  while input.fill(searched + 1) > searched {
+    if input.buffered()[searched..].find('\n') is some(at) { return searched + at + 1 }
+    searched = input.buffered().size
+  }
+
+  searched
+}
+
+inline fn without_ending(line: [u8]) -> [u8] {
+  unended = line.strip_suffix("\n") else return line
+  unended.strip_suffix("\r") else unended
+}

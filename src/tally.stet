@@ -1,0 +1,65 @@
+// All that's been counted: a sketch of every key, and with --by, one more for each group.
+must only panic explicitly
+
+import ./sketch { Sketch }
+import ./slot { Precision }
+
+pub type Prefix = Int where it >= 1
+
+// What names a record's group: its whole value, or that many of its first characters.
+pub type Grouping = ungrouped | by_value | by_prefix(Prefix)
+
+pub data TooManyGroups { limit: Int }
+
+pub fn max_groups(precision: Precision) -> Int { min(1 << (28 - precision), 65_536) }
+
+pub type Tally {
+  pub readonly total: Sketch,
+  pub readonly grouping: Grouping,
+  pub readonly groups: Map<List<u8>, Sketch>,
+}
+  claim @grouping is not :ungrouped or @groups.size == 0
+  claim every _, group in @groups {
+    group.secret == @total.secret and group.precision == @total.precision
+  }
+
+  // The groups have at most 256 MiB of registers between them.
+  claim @groups.size <= 65_536 and @groups.size * (1 << @total.precision) <= 1 << 28
+
+  claim every method { @has_seen_all_of(old self) }
+
+pub fn Tally.new(take total: Sketch, grouping: Grouping) -> Tally {
+  Tally { total, grouping, groups: Map() }
+}
+
+// Whether feeding this record would change nothing.
+pub spec fn Tally.covers(self, hash: u64, name: [u8]) -> Bool {
+  @total.covers(hash)
+    and (@grouping is :ungrouped or (@groups.get(name) is some(group) and group.covers(hash)))
+}
+
+// Whether every record that the earlier tally would pass over is passed over by this one too.
+pub spec fn Tally.has_seen_all_of(self, earlier: Tally) -> Bool {
+  @grouping == earlier.grouping
+    and @total.has_seen_all_of(earlier.total)
+    and every name, was in earlier.groups {
+      @groups.get(name) is some(group) and group.has_seen_all_of(was)
+    }
+}
+
+// Feeds a key's hash to the total and to its group. An ungrouped tally ignores the name.
+pub fn Tally.feed(edit self, hash: u64, name: [u8]) {
+  if @grouping is not :ungrouped {
+    if edit @groups.get(name) is some(group) {
+      group.feed(hash)
+    } else {
+      limit = max_groups(@total.precision)
+      if @groups.size >= limit { fail TooManyGroups { limit } }
+      var group = Sketch.new(@total.secret, @total.precision)
+      group.feed(hash)
+      @groups[name] = group
+    }
+  }
+
+  @total.feed(hash)
+}

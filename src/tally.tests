@@ -1,0 +1,61 @@
+import ./model { Model }
+
+fn empty(precision: Precision, grouping: Grouping = :by_value) -> Tally {
+  Tally.new(Sketch.new([7; 16], precision), grouping)
+}
+
+table Group | bytes: Str {
+  unnamed   | ""
+  short     | "a"
+  longer    | "ab"
+  upper     | "A"
+}
+
+fn model_of(records: [(u64, Group)]) -> Model {
+  var model = Model.new(4)
+  for (hash, _) in records { model.feed(hash) }
+  model
+}
+
+fn agrees(found: Sketch, model: Model) -> Bool {
+  found.registers.map(register => Int(register)) == model.registers
+    and model.agrees_with(found.estimate.count, found.estimate.variance)
+}
+
+test "each group is the model of its own records, and the total is that of all" (
+  keys: List<(u8, Group)>,
+) {
+  records = keys.map(((key, group)) => (sketch.hash_key([7; 16], [key]), group))
+  var grouped = empty(4), ungrouped = empty(4, :ungrouped)
+  for (hash, group) in records {
+    grouped.feed(hash, group.bytes)
+    ungrouped.feed(hash, group.bytes)
+  }
+
+  expect agrees(grouped.total, model_of(records))
+  expect grouped.total == ungrouped.total and ungrouped.groups.is_empty()
+  for group in Group.all {
+    own = records.filter(record => record.1 == group)
+    match grouped.groups.get(group.bytes.bytes) {
+      some(found) => expect not own.is_empty() and agrees(found, model_of(own))
+      none => expect own.is_empty()
+    }
+  }
+}
+
+test "the limit on groups follows the precision" {
+  for (precision, limit) in [(4, 65_536), (12, 65_536), (13, 32_768), (14, 16_384), (24, 16)] {
+    expect max_groups(Precision(precision)) == limit
+  }
+}
+
+test "a full tally takes keys for its groups, and one more group changes nothing" {
+  var full = empty(4)
+  for number in 1..=65_536 { full.feed(1 << 59, "{number}") }
+  full.feed(1 << 58, "7")
+  expect full.groups.size == 65_536
+
+  before = copy full
+  expect full.feed(1 << 57, "") fails TooManyGroups { limit: 65_536 }
+  expect full == before
+}

@@ -2,7 +2,8 @@
 import cores
 import io
 import ./logs { Field, Summary }
-import ./sketch { Estimate, Secret, Sketch }
+import ./sketch { Estimate, Secret }
+import ./tally { Tally, TooManyGroups }
 
 // A log with no path is standard input.
 pub data Input { name: Text, path: Path? }
@@ -11,20 +12,20 @@ pub data UnusableInput { name: Text, reason: logs.Unusable }
 
 locked port Shared = Locked { feed, estimate, snapshot }
 
-type Locked { sketch: Sketch }
-  // The shared sketch is never swapped for one that has seen less.
-  claim every method { @sketch.has_seen_all_of(old @sketch) }
+type Locked { tally: Tally }
+  // The shared tally is never swapped for one that has seen less.
+  claim every method { @tally.has_seen_all_of(old @tally) }
 
-fn Locked.feed(edit self, hash: u64) {
-  claim before Sketch.feed(_, fed) { fed == hash }
-  claim @sketch.covers(hash)
+fn Locked.feed(edit self, hash: u64) fails TooManyGroups {
+  claim before Tally.feed(_, fed, _) { fed == hash }
+  claim if succeeds { @tally.covers(hash, "") }
 
-  @sketch.feed(hash)
+  @tally.feed(hash, "")
 }
 
-fn Locked.estimate(self) -> Estimate { @sketch.estimate }
+fn Locked.estimate(self) -> Estimate { @tally.total.estimate }
 
-fn Locked.snapshot(self) -> Sketch { @sketch }
+fn Locked.snapshot(self) -> Tally { @tally }
 
 // Threads that took the lock for each key would spend most of their time waiting for it. A batch is
 // a fixed number of keys, whatever their hashes, since an order of feeds that depended on the
@@ -66,17 +67,17 @@ fn feed_log(input: Input, field: Field, secret: Secret) -> Summary {
   summary
 }
 
-// Returns the sketch with the keys of all these logs in it, and a summary of each log. Each thread
+// Returns the tally with the keys of all these logs in it, and a summary of each log. Each thread
 // takes the next log when it finishes one.
-pub fn feed_logs(take start: Sketch, inputs: [Input], field: Field) -> (Sketch, List<Summary>) {
+pub fn feed_logs(take start: Tally, inputs: [Input], field: Field) -> (Tally, List<Summary>) {
   // Every thread hashes with the sketch's own secret, and no log's failure is passed over.
-  claim before sketch.hash_key(used, _) { used == start.secret }
+  claim before sketch.hash_key(used, _) { used == start.total.secret }
   claim if succeeds { feed_log never failed and result.1.size == inputs.size }
   claim if succeeds {
     logs.each_key never failed and io.reader_or_stdin never failed
   }
 
-  // Each log is read, and has its own summary. The sketch is taken only after that.
+  // Each log is read, and has its own summary. The tally is taken only after that.
   claim if succeeds {
     every index, input in inputs {
       any feed_log(fed, used, _) returned summary {
@@ -95,8 +96,8 @@ pub fn feed_logs(take start: Sketch, inputs: [Input], field: Field) -> (Sketch, 
     any Locked.snapshot(_) returned taken { identical(result.0, taken) }
   }
 
-  secret = start.secret
-  with Shared = Locked { sketch: start } {
+  secret = start.total.secret
+  with Shared = Locked { tally: start } {
     summaries = cores.map(inputs, input => feed_log(input, field, secret))
     (Shared.snapshot(), summaries)
   }

@@ -2,10 +2,16 @@ import concurrency_check { Call, Timing }
 import system { FakeDisk, FakeStdin }
 import tasks
 import ./model { Model }
+import ./sketch { Sketch }
+import ./slot
 
 with Fs, Disk, FileInfo, FileControl = FakeDisk.new()
 
 const secret: Secret = [7; 16]
+
+fn empty(precision: slot.Precision) -> Tally {
+  Tally.new(Sketch.new(secret, precision), :ungrouped)
+}
 
 // There are few registers and ranks, so that threads often compete for the same one.
 data Target { index: Index, rank: Rank }
@@ -21,7 +27,7 @@ type Requests = List<Request> where it.size <= 4
 fn respond(request: Request) -> Response {
   match request {
     :feed(first, second) => {
-      feed_batch([first.hash(), second.hash()])
+      feed_batch([first.hash(), second.hash()]) catch _ { panic("there are few groups") }
       :fed
     }
     :look => :saw(Shared.estimate())
@@ -44,7 +50,7 @@ test "threaded feeding matches some sequential order of feeds" (
   second: Requests,
   third: Requests,
 ) {
-  with Shared = Locked { sketch: Sketch.new(secret, 4) } {
+  with Shared = Locked { tally: empty(4) } {
     var histories = cores.map([first, second, third], requests => {
       requests.map(request => concurrency_check.call(request, Timing {}, respond))
     })
@@ -73,14 +79,14 @@ fn feed_in_order(to: Int) -> Sketch {
 
 test "one log is fed in order, wherever its last batch ends" {
   keys = each(0, 1, batch_size - 1, batch_size, batch_size + 1, 2 * batch_size + 9)
-  (fed, _) = feed_logs(Sketch.new(secret, 12), [save_log(0, keys)], :word(1))
-  expect fed == feed_in_order(keys)
+  (fed, _) = feed_logs(empty(12), [save_log(0, keys)], :word(1))
+  expect fed.total == feed_in_order(keys)
 }
 
 test "full batches are fed before their log ends" with Stdin = FakeStdin.new([]) {
   for key in 0..2 * batch_size + 9 { Stdin.input.extend("{key}\n") }
   Stdin.after(1h, "0\n")
-  with Shared = Locked { sketch: Sketch.new(secret, 12) } {
+  with Shared = Locked { tally: empty(12) } {
     (_, meanwhile) = tasks.all(
       () => feed_log(Input { name: "-", path: none }, :word(1), secret),
       () => {
@@ -89,7 +95,7 @@ test "full batches are fed before their log ends" with Stdin = FakeStdin.new([])
       },
     )
 
-    expect meanwhile == feed_in_order(2 * batch_size)
+    expect meanwhile.total == feed_in_order(2 * batch_size)
   }
 }
 
@@ -98,8 +104,8 @@ fn check_overlapping_logs(keys_each: Int) {
   inputs = [0, half, 2 * half].map(from => save_log(from, from + keys_each))
   expected = feed_in_order(2 * half + keys_each)
   simulate(only: [], () => {
-    (fed, _) = feed_logs(Sketch.new(secret, 12), inputs, :word(1))
-    expect fed.registers == expected.registers
+    (fed, _) = feed_logs(empty(12), inputs, :word(1))
+    expect fed.total.registers == expected.registers
     expect feed_logs(fed, inputs, :word(1)).0 == fed
   })
 }
@@ -114,7 +120,7 @@ test "that holds for logs of more than one batch" { check_overlapping_logs(3000)
 test "a read that fails never leaves a count of part of the input" {
   inputs = [save_log(0, 40), save_log(40, 90)]
   simulate(() => {
-    (fed, _) = feed_logs(Sketch.new(secret, 12), inputs, :word(1)) catch io.Error(_) { return }
-    expect fed.registers == feed_in_order(90).registers
+    (fed, _) = feed_logs(empty(12), inputs, :word(1)) catch io.Error(_) { return }
+    expect fed.total.registers == feed_in_order(90).registers
   })
 }

@@ -82,7 +82,7 @@ fn skip_hole(edit input: io.Reader) {
 const start_size = 4096
 
 // Passes the key of each record to `found`, in order. Blank lines aren't records.
-pub fn each_key(take input: io.Reader, field: Field, found: fn([u8])) -> Summary {
+pub fn each_key<E>(take input: io.Reader, field: Field, found: fn([u8]) fails E) -> Summary {
   // It returns only if it read to the end of the input, and no read failed.
   claim if succeeds {
     last io.Reader.fill returned 0 and io.Reader.fill never failed
@@ -91,7 +91,7 @@ pub fn each_key(take input: io.Reader, field: Field, found: fn([u8])) -> Summary
   skip_hole(edit input)
   _ = input.fill(start_size)
   start = input.buffered().first_items(start_size)
-  if start.starts_with(saving.signature) { fail Unusable.sketch }
+  if saving.has_signature(start) { fail Unusable.sketch }
   if is_compressed(start) { fail Unusable.compressed }
   if is_wide_text(start) { fail Unusable.wide_text }
   if start.has(0) { fail Unusable.binary }
@@ -107,7 +107,7 @@ pub fn each_key(take input: io.Reader, field: Field, found: fn([u8])) -> Summary
 
 type Outcome = keyed | keyless | malformed
 
-fn pass_on(key: [u8]?, found: fn([u8])) -> Outcome {
+fn pass_on<E>(key: [u8]?, found: fn([u8]) fails E) -> Outcome {
   bytes = key else return :keyless
   if bytes.is_empty() { return :keyless }
   found(bytes)
@@ -115,7 +115,7 @@ fn pass_on(key: [u8]?, found: fn([u8])) -> Outcome {
 }
 
 // Reads a format that has a record on each line.
-fn each_record(take input: io.Reader, handle: fn([u8]) -> Outcome) -> Summary {
+fn each_record<E>(take input: io.Reader, handle: fn([u8]) -> Outcome fails E) -> Summary {
   var summary = Summary {}, line_number = 0, is_one_line_with_cr = false
   lines.for_each(input, line => {
     line_number += 1
@@ -146,7 +146,7 @@ fn Summary.note(edit self, outcome: Outcome, line_number: Int) {
 // Some loggers repeat a name in a record. Its last value is the one that's used.
 const json_options = json.Options { allow_duplicates: true, keep_deeper_raw: true }
 
-fn pass_on_member(line: [u8], name: Str, found: fn([u8])) -> Outcome {
+fn pass_on_member<E>(line: [u8], name: Str, found: fn([u8]) fails E) -> Outcome {
   record = json.parse_with(line, json_options) catch json.Error(_) { return :malformed }
   if record.root().value() is not :object(_) { return :malformed }
   match find_member(record.root(), name).value() {
@@ -182,7 +182,13 @@ fn Header.is_repeated_by(self, cells: [Text]) -> Bool {
   @names.has(cells[@column]) and cells.sorted() == @names
 }
 
-fn read_row(row: Row, name: Str, edit header: Header?, edit summary: Summary, found: fn([u8])) {
+fn read_row<E>(
+  row: Row,
+  name: Str,
+  edit header: Header?,
+  edit summary: Summary,
+  found: fn([u8]) fails E,
+) {
   current = header else {
     header = Header.new(row.cells else fail Unusable.bad_header, name)
     return
@@ -202,10 +208,10 @@ fn read_row(row: Row, name: Str, edit header: Header?, edit summary: Summary, fo
   for number in row.first_line..=row.last_line { summary.note(outcome, number) }
 }
 
-fn each_csv_key(
+fn each_csv_key<E>(
   take input: io.Reader,
   name: Str,
-  found: fn([u8]),
+  found: fn([u8]) fails E,
   max_lines: Int = max_row_lines,
 ) -> Summary {
   var rows = Rows.new(max_lines), header: Header? = none, summary = Summary {}

@@ -7,6 +7,7 @@ import ./logs { Field, Skipped }
 import ./sketch { Estimate, Secret, Sketch }
 import ./sketch_file { SketchFile }
 import ./slot { Precision }
+import ./tally { Tally }
 
 // Nothing writes a file but a save. A peek begins an update, and always abandons it.
 claim never uses files except [files.read, SketchFile.save, sketch_file.peek]
@@ -107,14 +108,15 @@ fn is_also_dash(pipe: io.Stat, inputs: [Input]) -> Bool {
 }
 
 // Returns the sketch to start from, and the file to save it in afterward.
-fn open_sketch(options: Options) -> (Sketch, SketchFile?) {
+fn open_sketch(options: Options) -> (Tally, SketchFile?) {
   if options.resume is some(named) {
     (file, saved) = sketch_file.resume(named.text(), named.path())
-    check_precision(saved, options.precision)
+    check_precision(saved.total, options.precision)
     return (saved, file)
   }
 
-  fresh = Sketch.new(new_secret(), options.precision else default_precision)
+  total = Sketch.new(new_secret(), options.precision else default_precision)
+  fresh = Tally.new(total, :ungrouped)
   named = options.save else return (fresh, none)
   (fresh, sketch_file.prepare_new(named.text(), named.path()))
 }
@@ -136,7 +138,7 @@ fn run(options: Options) -> u8 {
     any feeding.feed_logs(_, inputs, _) returned (fed, summaries) {
       are_named(inputs, options.files)
         and summaries.size == inputs.size
-        and io.printed() == report(fed.estimate).bytes
+        and io.printed() == report(fed.total.estimate).bytes
         and result == if has_malformed_line(summaries) { 1 } else { 0 }
     }
   }
@@ -152,9 +154,9 @@ fn run(options: Options) -> u8 {
   // Any other starts from an empty sketch, whose secret is new.
   claim before feeding.feed_logs(start, _, _) {
     options.resume is not none
-      or (start.estimate.count == 0.0
-        and (every register in start.registers { register == 0 })
-        and any new_secret() returned secret { start.secret == secret })
+      or (start.total.estimate.count == 0.0
+        and (every register in start.total.registers { register == 0 })
+        and any new_secret() returned secret { start.total.secret == secret })
   }
 
   // Only the fed sketch is saved. If that was asked for, it's done before the count is printed,
@@ -171,8 +173,8 @@ fn run(options: Options) -> u8 {
 
   if options.files.is_empty() and options.resume is some(named) {
     saved = sketch_file.load(named.text(), named.path())
-    check_precision(saved, options.precision)
-    io.write_stdout(report(saved.estimate))
+    check_precision(saved.total, options.precision)
+    io.write_stdout(report(saved.total.estimate))
     return 0
   }
 
@@ -190,7 +192,7 @@ fn run(options: Options) -> u8 {
     warn_of_skipped(inputs[index], summary.malformed, "malformed")
   }
 
-  io.write_stdout(report(fed.estimate))
+  io.write_stdout(report(fed.total.estimate))
 
   // A malformed line may have had a key that's missing from the count.
   if summaries.any(summary => summary.malformed.lines > 0) { 1 } else { 0 }
@@ -209,6 +211,8 @@ fn main() -> u8 {
   run(options) catch e {
     warn(match e {
       Refusal(refusal) => refusal.message
+      tally.TooManyGroups(full) =>
+        "there are more than {full.limit} groups, which is the limit at this precision"
       feeding.UnusableInput(input) => "{input.name}: {input.reason}"
       sketch_file.Error(file) => "{file.name}: {sketch_file.describe(file.problem)}"
       io.Error(failure) => failure.unquoted()

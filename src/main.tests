@@ -262,7 +262,7 @@ test "a later run resumes from the saved sketch" with scenarios {
 
 fn saved_in(name: Str) -> Sketch {
   file = read_file_bytes(name) else panic("nothing was saved")
-  saving.decode(file) else panic("what was saved isn't a sketch")
+  (saving.decode(file) else panic("what was saved isn't a sketch")).total
 }
 
 fn numbered_lines(first: Int, last: Int) -> Text {
@@ -283,6 +283,7 @@ test "a sketch from the first version carries on exactly where it stopped" with 
     before = CommandResult { stdout: "count: 30\nstandard error: 5.0\n" }
     expect run_command("--resume s") == before
     expect run_command("-f 1 --resume s -", input: numbered_lines(1, 40)) == before
+    expect read_file_bytes("s") == codec.from_hex(first_version_in_hex)
 
     expect run_command("-f 1 --resume s -", input: numbered_lines(21, 300))
       == CommandResult { stdout: "count: 196\nstandard error: 43.2\n" }
@@ -345,7 +346,7 @@ test "a run that's refused changes no file" with scenarios {
 // A simulation tries so many secrets that some would put two keys in one register, and count them
 // as one. So this sketch's secret is fixed.
 fn save_monday() {
-  write_file("s", saving.encode(Sketch.new([7; 16], default_precision)))
+  write_file("s", saving.encode(Tally.new(Sketch.new([7; 16], default_precision), :ungrouped)))
   expect run_command("-f 2 --resume s monday") == counted(2)
 }
 

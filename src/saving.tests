@@ -1,17 +1,23 @@
-fn fed_with(hashes: [u64]) -> Sketch {
-  var fed = Sketch.new([7; 16], 4)
-  for hash in hashes { fed.feed(hash) }
+const groupings: List<Grouping> = [:ungrouped, :by_value, :by_prefix(10)]
+
+fn fed_with(grouping: Grouping, records: [(u64, List<u8>)]) -> Tally {
+  var fed = Tally.new(Sketch.new([7; 16], 4), grouping)
+  for (hash, name) in records { fed.feed(hash, name) }
   fed
 }
 
-test "a sketch that's saved halfway ends as one that wasn't" (first: List<u64>, rest: List<u64>) {
-  var resumed = decode(encode(fed_with(first))) else panic("a saved sketch has to load")
-  for hash in rest { resumed.feed(hash) }
-  expect resumed == fed_with(first + rest)
+test "a sketch that's saved halfway ends as one that wasn't" (
+  first: List<(u64, List<u8>)>,
+  rest: List<(u64, List<u8>)>,
+) {
+  grouping = each(groupings)
+  var resumed = decode(encode(fed_with(grouping, first))) else panic("a saved sketch has to load")
+  for (hash, name) in rest { resumed.feed(hash, name) }
+  expect resumed == fed_with(grouping, first + rest)
 }
 
 test "a file that's cut short or has any bit flipped is refused" {
-  file = encode(fed_with([1, 1 << 63]))
+  file = encode(fed_with(each(groupings), [(1, ['a']), (1 << 63, [])]))
   for at in 0..file.size {
     expect decode(file[..at]) is none
     for bit in 0..8 {
@@ -22,7 +28,7 @@ test "a file that's cut short or has any bit flipped is refused" {
   }
 }
 
-fn decode_parts(registers: [u8], estimate: Estimate) -> Sketch? {
+fn decode_parts(registers: [u8], estimate: Estimate) -> Tally? {
   saved = Saved { secret: [7; 16], precision: 4, registers, estimate }
   var file = concat([signature, bytes.encode(saved)])
   file.put_le32(crc.crc32(0, file))
@@ -37,4 +43,24 @@ test "impossible parts are refused, even with the right checksum" {
     expect decode_parts([0; 16], Estimate { count: bad }) is none
     expect decode_parts([0; 16], Estimate { variance: bad }) is none
   }
+}
+
+fn decode_groups(groups: [SavedGroup], grouping: Grouping = :by_value) -> Tally? {
+  registers = List.filled(16, u8(0))
+  total = Saved { secret: [7; 16], precision: 4, registers, estimate: Estimate {} }
+  decode(framed(grouped_signature, bytes.encode(SavedWithGroups { total, grouping, groups })))
+}
+
+test "impossible groups are refused too" {
+  good = SavedGroup { name: [], registers: List.filled(16, u8(0)), estimate: Estimate {} }
+  expect decode_groups([good]) is not none
+  expect decode_groups([good], :ungrouped) is none
+  expect decode_groups([good, good]) is none
+  expect decode_groups([SavedGroup { ..good, registers: List.filled(16, u8(61)) }]) is none
+  expect decode_groups([SavedGroup { ..good, registers: List.filled(32, u8(0)) }]) is none
+  expect decode_groups([SavedGroup { ..good, estimate: Estimate { count: -1.0 } }]) is none
+
+  many = List.filled_by(65_537, number => SavedGroup { ..good, name: copy "{number}".bytes })
+  expect decode_groups(many[1..]) is not none
+  expect decode_groups(many) is none
 }

@@ -1,8 +1,8 @@
 // Loads and saves the sketch's file. It holds the secret, so only its owner may read it.
 import io
 import ./saving
-import ./sketch { Sketch }
 import ./slot
+import ./tally { Tally }
 
 pub type Problem = exists | missing | not_a_sketch | changed
 
@@ -44,14 +44,14 @@ pub fn prepare_new(name: Str, path: Path) -> SketchFile {
   SketchFile { ..peek(name, path), contents: none }
 }
 
-pub fn resume(name: Str, path: Path) -> (SketchFile, Sketch) {
+pub fn resume(name: Str, path: Path) -> (SketchFile, Tally) {
   file = peek(name, path)
   contents = file.contents else fail Error { name, problem: :missing }
   loaded = decode(name, contents)
   (file, loaded)
 }
 
-pub fn load(name: Str, path: Path) -> Sketch {
+pub fn load(name: Str, path: Path) -> Tally {
   contents = io.read(path, max_bytes) catch failure { fail_to_read(name, failure) }
   decode(name, contents)
 }
@@ -61,13 +61,13 @@ fn fail_to_read(name: Str, failure: io.Error) -> never {
   fail failure
 }
 
-fn decode(name: Str, contents: [u8]) -> Sketch {
+fn decode(name: Str, contents: [u8]) -> Tally {
   saving.decode(contents) else fail Error { name, problem: :not_a_sketch }
 }
 
 // Two running counts can't be merged, so of two runs that began from one file, only the first to
 // finish may save.
-pub fn SketchFile.save(self, fed: Sketch) {
+pub fn SketchFile.save(self, fed: Tally) {
   claim never uses files except [io.save_new_private, io.update_private]
   claim if succeeds {
     (any io.save_new_private(path, _, _) returned _ { path == @path })

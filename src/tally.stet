@@ -32,6 +32,21 @@ pub fn Tally.new(take total: Sketch, grouping: Grouping) -> Tally {
   Tally { total, grouping, groups: Map() }
 }
 
+// Puts a tally back together from its parts. Returns none if they don't belong together.
+pub fn Tally.restore(
+  take total: Sketch,
+  grouping: Grouping,
+  take groups: Map<List<u8>, Sketch>,
+) -> Tally? {
+  limit = if grouping is :ungrouped { 0 } else { max_groups(total.precision) }
+  if groups.size > limit { return none }
+  if groups.any((_, group) => group.secret != total.secret or group.precision != total.precision) {
+    return none
+  }
+
+  Tally { total, grouping, groups }
+}
+
 // Whether feeding this record would change nothing.
 pub spec fn Tally.covers(self, hash: u64, name: [u8]) -> Bool {
   @total.covers(hash)

@@ -1,7 +1,7 @@
 // Has several threads read logs and feed their keys into one sketch.
 import cores
 import io
-import ./logs { Field, Summary }
+import ./logs { Fields, Summary }
 import ./sketch { Estimate, Secret }
 import ./tally { Tally, TooManyGroups }
 
@@ -42,15 +42,15 @@ fn feed_batch(hashes: [u64]) {
 }
 
 // Reading and hashing happen without the lock.
-fn feed_log(input: Input, field: Field, secret: Secret) -> Summary {
+fn feed_log(input: Input, fields: Fields, secret: Secret) -> Summary {
   // It reads this log, and reports the lines that were skipped there.
   claim if succeeds {
     (any io.reader_or_stdin(path) returned _ { identical(path, input.path) })
-      and (any logs.each_key(_, used, _) returned found { used == field and result == found })
+      and (any logs.each_key(_, used, _) returned found { used == fields and result == found })
   }
 
   var batch = List<u64>()
-  summary = logs.each_key(io.reader_or_stdin(input.path), field, key => {
+  summary = logs.each_key(io.reader_or_stdin(input.path), fields, (key, _) => {
     // However long the log is, a thread holds less than a batch of its keys.
     invariant batch.size < batch_size
 
@@ -69,7 +69,7 @@ fn feed_log(input: Input, field: Field, secret: Secret) -> Summary {
 
 // Returns the tally with the keys of all these logs in it, and a summary of each log. Each thread
 // takes the next log when it finishes one.
-pub fn feed_logs(take start: Tally, inputs: [Input], field: Field) -> (Tally, List<Summary>) {
+pub fn feed_logs(take start: Tally, inputs: [Input], fields: Fields) -> (Tally, List<Summary>) {
   // Every thread hashes with the sketch's own secret, and no log's failure is passed over.
   claim before sketch.hash_key(used, _) { used == start.total.secret }
   claim if succeeds { feed_log never failed and result.1.size == inputs.size }
@@ -81,7 +81,7 @@ pub fn feed_logs(take start: Tally, inputs: [Input], field: Field) -> (Tally, Li
   claim if succeeds {
     every index, input in inputs {
       any feed_log(fed, used, _) returned summary {
-        identical(fed, input) and used == field and result.1[index] == summary
+        identical(fed, input) and used == fields and result.1[index] == summary
       }
     }
   }
@@ -98,7 +98,7 @@ pub fn feed_logs(take start: Tally, inputs: [Input], field: Field) -> (Tally, Li
 
   secret = start.total.secret
   with Shared = Locked { tally: start } {
-    summaries = cores.map(inputs, input => feed_log(input, field, secret))
+    summaries = cores.map(inputs, input => feed_log(input, fields, secret))
     (Shared.snapshot(), summaries)
   }
 }

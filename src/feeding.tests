@@ -79,7 +79,7 @@ fn feed_in_order(to: Int) -> Sketch {
 
 test "one log is fed in order, wherever its last batch ends" {
   keys = each(0, 1, batch_size - 1, batch_size, batch_size + 1, 2 * batch_size + 9)
-  (fed, _) = feed_logs(empty(12), [save_log(0, keys)], :word(1))
+  (fed, _) = feed_logs(empty(12), [save_log(0, keys)], :word(1, none))
   expect fed.total == feed_in_order(keys)
 }
 
@@ -88,7 +88,7 @@ test "full batches are fed before their log ends" with Stdin = FakeStdin.new([])
   Stdin.after(1h, "0\n")
   with Shared = Locked { tally: empty(12) } {
     (_, meanwhile) = tasks.all(
-      () => feed_log(Input { name: "-", path: none }, :word(1), secret),
+      () => feed_log(Input { name: "-", path: none }, :word(1, none), secret),
       () => {
         _ = tasks.sleep(1m)
         Shared.snapshot()
@@ -104,9 +104,9 @@ fn check_overlapping_logs(keys_each: Int) {
   inputs = [0, half, 2 * half].map(from => save_log(from, from + keys_each))
   expected = feed_in_order(2 * half + keys_each)
   simulate(only: [], () => {
-    (fed, _) = feed_logs(empty(12), inputs, :word(1))
+    (fed, _) = feed_logs(empty(12), inputs, :word(1, none))
     expect fed.total.registers == expected.registers
-    expect feed_logs(fed, inputs, :word(1)).0 == fed
+    expect feed_logs(fed, inputs, :word(1, none)).0 == fed
   })
 }
 
@@ -120,7 +120,7 @@ test "that holds for logs of more than one batch" { check_overlapping_logs(3000)
 test "a read that fails never leaves a count of part of the input" {
   inputs = [save_log(0, 40), save_log(40, 90)]
   simulate(() => {
-    (fed, _) = feed_logs(empty(12), inputs, :word(1)) catch io.Error(_) { return }
+    (fed, _) = feed_logs(empty(12), inputs, :word(1, none)) catch io.Error(_) { return }
     expect fed.total.registers == feed_in_order(90).registers
   })
 }

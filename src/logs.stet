@@ -8,8 +8,12 @@ import ./saving
 
 pub type Column = Int where it >= 1
 
-// Where each record has its key.
-pub type Field = word(Column) | between_tabs(Column) | json_member(Text) | csv_column(Text)
+// Where each record has its key, and then its group, if the records are grouped.
+pub type Fields =
+  | word(Column, Column?)
+  | between_tabs(Column, Column?)
+  | json_member(Text, Text?)
+  | csv_column(Text, Text?)
 
 // The lines of one file that were passed over for one reason.
 pub data Skipped { lines: Int = 0, first_line: Int = 0 }
@@ -29,6 +33,7 @@ pub type Unusable =
   | sketch
   | bad_header
   | no_such_column
+  | no_group_column
 
 pub Unusable is Shown {
   fn text(self) -> LogLine {
@@ -40,6 +45,7 @@ pub Unusable is Shown {
       :sketch => "it's a saved sketch, and not a log"
       :bad_header => "its header isn't valid CSV, or repeats a name"
       :no_such_column => "its header doesn't have that field"
+      :no_group_column => "its header doesn't have that field for --by"
     }
   }
 }
@@ -81,8 +87,13 @@ fn skip_hole(edit input: io.Reader) {
 // Whether an input is a log is judged by this many bytes, after any hole.
 const start_size = 4096
 
-// Passes the key of each record to `found`, in order. Blank lines aren't records.
-pub fn each_key<E>(take input: io.Reader, field: Field, found: fn([u8]) fails E) -> Summary {
+// Passes the key and the group of each record to `found`, in order. The group is empty if the
+// record has none. Blank lines aren't records.
+pub fn each_key<E>(
+  take input: io.Reader,
+  fields: Fields,
+  found: fn([u8], [u8]) fails E,
+) -> Summary {
   // It returns only if it read to the end of the input, and no read failed.
   claim if succeeds {
     last io.Reader.fill returned 0 and io.Reader.fill never failed
@@ -96,21 +107,30 @@ pub fn each_key<E>(take input: io.Reader, field: Field, found: fn([u8]) fails E)
   if is_wide_text(start) { fail Unusable.wide_text }
   if start.has(0) { fail Unusable.binary }
 
-  match field {
-    :word(column) => each_record(input, line => pass_on(line.words().get(column - 1), found))
-    :between_tabs(column) =>
-      each_record(input, line => pass_on(line.split('\t').get(column - 1), found))
-    :json_member(name) => each_record(input, line => pass_on_member(line, name, found))
-    :csv_column(name) => each_csv_key(input, name, found)
+  match fields {
+    :word(key, by) => each_record(input, line => {
+      pass_on(word(line, key), by.map(column => word(line, column)), found)
+    })
+    :between_tabs(key, by) => each_record(input, line => {
+      pass_on(between_tabs(line, key), by.map(column => between_tabs(line, column)), found)
+    })
+    :json_member(key, by) => each_record(input, line => pass_on_members(line, key, by, found))
+    :csv_column(key, by) => each_csv_key(input, Wanted { key, by }, found)
   }
 }
 
 type Outcome = keyed | keyless | malformed
 
-fn pass_on<E>(key: [u8]?, found: fn([u8]) fails E) -> Outcome {
-  bytes = key else return :keyless
-  if bytes.is_empty() { return :keyless }
-  found(bytes)
+// A value that's missing is the same as one that's empty.
+inline fn word(line: [u8], column: Column) -> [u8] { line.words().get(column - 1) else "" }
+
+inline fn between_tabs(line: [u8], column: Column) -> [u8] {
+  line.split('\t').get(column - 1) else ""
+}
+
+fn pass_on<E>(key: [u8], group: [u8]?, found: fn([u8], [u8]) fails E) -> Outcome {
+  if key.is_empty() { return :keyless }
+  found(key, group else "")
   :keyed
 }
 
@@ -146,13 +166,18 @@ fn Summary.note(edit self, outcome: Outcome, line_number: Int) {
 // Some loggers repeat a name in a record. Its last value is the one that's used.
 const json_options = json.Options { allow_duplicates: true, keep_deeper_raw: true }
 
-fn pass_on_member<E>(line: [u8], name: Str, found: fn([u8]) fails E) -> Outcome {
+fn pass_on_members<E>(line: [u8], key: Str, by: Str?, found: fn([u8], [u8]) fails E) -> Outcome {
   record = json.parse_with(line, json_options) catch json.Error(_) { return :malformed }
-  if record.root().value() is not :object(_) { return :malformed }
-  match find_member(record.root(), name).value() {
-    :text(key) | :number(key) => pass_on(key.bytes, found)
-    :bool(key) => pass_on("{key}".bytes, found)
-    :missing | :null | :list(_) | :object(_) | :raw => :keyless
+  root = record.root()
+  if root.value() is not :object(_) { return :malformed }
+  pass_on(value_of(root, key), by.map(name => value_of(root, name)), found)
+}
+
+fn value_of(record: json.Node, name: Str) -> [u8] {
+  match find_member(record, name).value() {
+    :text(value) | :number(value) => value
+    :bool(value) => if value { "true" } else { "false" }
+    :missing | :null | :list(_) | :object(_) | :raw => ""
   }
 }
 
@@ -166,14 +191,20 @@ fn find_member(record: json.Node, name: Str) -> json.Node {
 
 const max_row_lines = 10_000
 
-// The names are sorted, and `column` is where the latest header has the field.
-type Header { names: List<Text>, column: Size }
+// The names of the columns that hold the key and the group.
+data Wanted { key: Str, by: Str? }
 
-fn Header.new(cells: [Text], name: Str) -> Header {
+// The names are sorted, and the columns are where the latest header has the key and the group.
+type Header { names: List<Text>, column: Size, group_column: Int? }
+
+fn Header.new(cells: [Text], wanted: Wanted) -> Header {
   named = cells.filter(cell => not cell.is_empty())
   if Set.of(named).size < named.size { fail Unusable.bad_header }
-  column = cells.find_where(cell => cell == name) else fail Unusable.no_such_column
-  Header { names: cells.sorted(), column }
+  column = cells.find_where(cell => cell == wanted.key) else fail Unusable.no_such_column
+  group_column =
+    wanted.by.map(name => cells.find_where(cell => cell == name) else fail Unusable.no_group_column)
+
+  Header { names: cells.sorted(), column, group_column }
 }
 
 // Files that were joined each have a header, whose names may be in another order. The first test
@@ -184,23 +215,23 @@ fn Header.is_repeated_by(self, cells: [Text]) -> Bool {
 
 fn read_row<E>(
   row: Row,
-  name: Str,
+  wanted: Wanted,
   edit header: Header?,
   edit summary: Summary,
-  found: fn([u8]) fails E,
+  found: fn([u8], [u8]) fails E,
 ) {
   current = header else {
-    header = Header.new(row.cells else fail Unusable.bad_header, name)
+    header = Header.new(row.cells else fail Unusable.bad_header, wanted)
     return
   }
 
   if row.cells is some(cells) and current.is_repeated_by(cells) {
-    header = Header.new(cells, name)
+    header = Header.new(cells, wanted)
     return
   }
 
   outcome = if row.cells is some(cells) {
-    pass_on(cells[current.column].bytes, found)
+    pass_on(cells[current.column], current.group_column.map(column => cells[column].bytes), found)
   } else {
     Outcome.malformed
   }
@@ -210,15 +241,15 @@ fn read_row<E>(
 
 fn each_csv_key<E>(
   take input: io.Reader,
-  name: Str,
-  found: fn([u8]) fails E,
+  wanted: Wanted,
+  found: fn([u8], [u8]) fails E,
   max_lines: Int = max_row_lines,
 ) -> Summary {
   var rows = Rows.new(max_lines), header: Header? = none, summary = Summary {}
   lines.for_each(
     input,
-    line => rows.add_line(line, row => read_row(row, name, edit header, edit summary, found)),
+    line => rows.add_line(line, row => read_row(row, wanted, edit header, edit summary, found)),
   )
-  rows.finish(row => read_row(row, name, edit header, edit summary, found))
+  rows.finish(row => read_row(row, wanted, edit header, edit summary, found))
   summary
 }

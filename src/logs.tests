@@ -5,41 +5,46 @@ import ./csv_model
 
 with Fs, Disk, FileInfo, FileControl = FakeDisk.new()
 
-fn scan(contents: [u8], field: Field) -> (List<Text>, Summary) {
+fn scan(contents: [u8], field: Fields) -> (List<Text>, Summary) {
   io.save("log", contents)
   var keys = List<Text>()
-  summary = each_key(io.reader("log"), field, key => keys.push(key.utf8_lossy()))
+  summary = each_key(io.reader("log"), field, (key, _) => keys.push(key.utf8_lossy()))
   (keys, summary)
 }
 
 test "words are separated by runs of blanks" {
-  (keys, summary) = scan("a ann x\n  b \t bob\r\n\n \nc\nd\ne ann", :word(2))
+  (keys, summary) = scan("a ann x\n  b \t bob\r\n\n \nc\nd\ne ann", :word(2, none))
   expect keys == ["ann", "bob", "ann"]
   expect summary == Summary { keyless: Skipped { lines: 2, first_line: 5 } }
 }
 
 test "a key between tabs keeps its spaces, and an empty one isn't a key" {
-  (keys, summary) = scan("1\tred shoes\tx\n2\t\tx\n\t hat\n4\n", :between_tabs(2))
+  (keys, summary) = scan("1\tred shoes\tx\n2\t\tx\n\t hat\n4\n", :between_tabs(2, none))
   expect keys == ["red shoes", " hat"]
   expect summary == Summary { keyless: Skipped { lines: 2, first_line: 2 } }
 }
 
 test "a byte-order mark isn't part of the first key" {
-  expect scan("\u{feff}ann\nann\n", :word(1)).0 == ["ann", "ann"]
+  expect scan("\u{feff}ann\nann\n", :word(1, none)).0 == ["ann", "ann"]
 }
 
 test "a byte-order mark is dropped at the start of any CSV row, but not inside a cell" {
   text = "k\n\u{feff}ann\n\u{feff}\n\u{feff}\u{feff}\"bob\"\n\"cy\n\u{feff}di\"\n"
-  expect scan(text, :csv_column("k")) == (["ann", "bob", "cy\n\u{feff}di"], Summary {})
+  expect scan(text, :csv_column("k", none)) == (["ann", "bob", "cy\n\u{feff}di"], Summary {})
 }
 
-test "an empty file has no keys" { expect scan("", :word(1)) == ([], Summary {}) }
+test "an empty file has no keys" { expect scan("", :word(1, none)) == ([], Summary {}) }
 
 test "a compressed file is refused" {
-  expect scan([0x1f, 0x8b, 8, 0, 'a', '\n'], :word(1)) fails Unusable.compressed
+  expect scan([0x1f, 0x8b, 8, 0, 'a', '\n'], :word(1, none)) fails Unusable.compressed
 }
 
-const every_format: List<Field> = [:word(1), :between_tabs(1), :json_member("k"), :csv_column("k")]
+const every_format: List<Fields> = [
+  :word(1, none),
+  :between_tabs(1, none),
+  :json_member("k", none),
+  :csv_column("k", none),
+]
 
 // How each kind of compressed file begins.
 table Packer  | start_in_hex: Str {
@@ -100,7 +105,7 @@ test "no key is taken from UTF-16 or UTF-32 that begins with a byte-order mark o
 
 // A log that's cut short while its writer keeps its place, as by logrotate, begins with NULs.
 test "a log that begins with a hole is read" {
-  expect scan(concat([List.filled(100, u8(0)), "1 ann\n"]), :word(2)).0 == ["ann"]
+  expect scan(concat([List.filled(100, u8(0)), "1 ann\n"]), :word(2, none)).0 == ["ann"]
 }
 
 test "a refused start is noticed even if a pipe delivers it a byte at a time"
@@ -112,7 +117,8 @@ test "a refused start is noticed even if a pipe delivers it a byte at a time"
   )
 
   for at, byte in start { Stdin.after(1s * (at + 1), [byte]) }
-  expect each_key(io.stdin(), :word(1), _ => {}) fails Unusable(found) and found == reason
+  expect each_key(io.stdin(), :word(1, none), (_, _) => {}) fails Unusable(found)
+    and found == reason
 }
 
 test "a read that fails partway is a failure, in every format" with Stdin = FakeStdin.new([]) {
@@ -120,36 +126,38 @@ test "a read that fails partway is a failure, in every format" with Stdin = Fake
   var input = io.stdin()
   _ = input.fill(100)
   Stdin.read_into.answer_next(:failed(:denied))
-  expect each_key(input, each(every_format), _ => {}) fails io.Error { reason: :denied, .. }
+  expect each_key(input, each(every_format), (_, _) => {}) fails io.Error { reason: :denied, .. }
 }
 
 test "a log that only resembles a refused start is read" {
   word = each("BZh9", "BZh01AY", "PK", "P*M", "]", "(", "uniques")
-  expect scan("{word} sketches\n", :word(1)).0 == [word]
+  expect scan("{word} sketches\n", :word(1, none)).0 == [word]
 }
 
 test "a JSON key is the same however it's written" {
   lines = [`{"id":"42"}`, `{ "x": [1], "id": 42 }`, `{"id":"\u0034\u0032"}`, `{"id":1,"id":42}`]
-  expect scan(lines.join("\n"), :json_member("id")) == (["42", "42", "42", "42"], Summary {})
+  expect scan(lines.join("\n"), :json_member("id", none)) == (["42", "42", "42", "42"], Summary {})
 }
 
 test "a JSON number isn't rounded" {
-  expect scan(`{"id":12345678901234567891}`, :json_member("id")).0 == ["12345678901234567891"]
+  expect scan(`{"id":12345678901234567891}`, :json_member("id", none)).0 == ["12345678901234567891"]
 }
 
 test "half a surrogate pair reads as U+FFFD" {
   lines = [`{"id":"a\ud83d"}`, `{"id":"a\ude00"}`]
-  expect scan(lines.join("\n"), :json_member("id")) == (["a\u{fffd}", "a\u{fffd}"], Summary {})
+  expect scan(lines.join("\n"), :json_member("id", none))
+    == (["a\u{fffd}", "a\u{fffd}"], Summary {})
 }
 
 test "dots lead inside JSON objects" {
   lines = [`{"user":{"id":"ann"}}`, `{"user.id":"bob","user":{"id":"cy"}}`, `{"user":{"id":true}}`]
-  expect scan(lines.join("\n"), :json_member("user.id")) == (["ann", "bob", "true"], Summary {})
+  expect scan(lines.join("\n"), :json_member("user.id", none))
+    == (["ann", "bob", "true"], Summary {})
 }
 
 test "JSON records with no key are told apart from lines that aren't records" {
   lines = [`{}`, `{"id":null}`, `{"id":""}`, `{"id":[1]}`, `{"id":"a`, `[1]`, `{"id":"b"}`]
-  (keys, summary) = scan(lines.join("\n"), :json_member("id"))
+  (keys, summary) = scan(lines.join("\n"), :json_member("id", none))
   expect keys == ["b"]
   expect summary.keyless == Skipped { lines: 4, first_line: 1 }
   expect summary.malformed == Skipped { lines: 2, first_line: 5 }
@@ -157,24 +165,27 @@ test "JSON records with no key are told apart from lines that aren't records" {
 
 test "a CSV key is found by its header, and loses its quotes" {
   text = "\nn,term\r\n1,hat\r\n2,\"hat\"\r\n\r\n3,\"a,\"\"b\"\"\n\nc\"\r\n"
-  expect scan(text, :csv_column("term")) == (["hat", "hat", "a,\"b\"\n\nc"], Summary {})
+  expect scan(text, :csv_column("term", none)) == (["hat", "hat", "a,\"b\"\n\nc"], Summary {})
 }
 
 test "every line of a bad CSV row is counted as skipped" {
   text = "n,term\n1,\n2\n3,a,b\n4,hat\n5,\"cut\n6,\"x\" y\n7,cap\n8,\"open\n9,kept\n"
-  (keys, summary) = scan(text, :csv_column("term"))
+  (keys, summary) = scan(text, :csv_column("term", none))
   expect keys == ["hat", "cap", "kept"]
   expect summary.keyless == Skipped { lines: 1, first_line: 2 }
   expect summary.malformed == Skipped { lines: 5, first_line: 3 }
 }
 
 test "a CSV file needs a header that has the field, unless it's empty" {
-  expect scan("", :csv_column("term")) == ([], Summary {})
-  expect scan("n,word\n", :csv_column("term")) fails Unusable.no_such_column
-  expect scan("term,term\na,b\n", :csv_column("term")) fails Unusable.bad_header
-  expect scan("term,\"n\na,b\n", :csv_column("term")) fails Unusable.bad_header
-  expect scan("\"n\nterm\n\"a\"\n", :csv_column("term")) fails Unusable.bad_header
-  expect scan("term,\"{"\n".repeat(10_000)}\"\n", :csv_column("term")) fails Unusable.bad_header
+  expect scan("", :csv_column("term", none)) == ([], Summary {})
+  expect scan("n,word\n", :csv_column("term", none)) fails Unusable.no_such_column
+  expect scan("term,term\na,b\n", :csv_column("term", none)) fails Unusable.bad_header
+  expect scan("term,\"n\na,b\n", :csv_column("term", none)) fails Unusable.bad_header
+  expect scan("\"n\nterm\n\"a\"\n", :csv_column("term", none)) fails Unusable.bad_header
+  expect scan(
+    "term,\"{"\n".repeat(10_000)}\"\n",
+    :csv_column("term", none),
+  ) fails Unusable.bad_header
 }
 
 // A key may have a NUL, but not near the start of its log.
@@ -192,11 +203,11 @@ test "whatever text is written as a key is read back" (keys: List<Text>) {
 
   // A line break inside a cell is read as LF, however the file ends its lines. NULs that follow one
   // are a hole.
-  expect scan(after_blank_start(writer.take_text()), :csv_column("key")).0
+  expect scan(after_blank_start(writer.take_text()), :csv_column("key", none)).0
     == expected.map(key => without_later_holes(key.replace("\r\n", "\n")))
 
   lines = keys.map(key => json.object().text("key", key).finish())
-  expect scan(lines.join("\n"), :json_member("key")).0 == expected
+  expect scan(lines.join("\n"), :json_member("key", none)).0 == expected
 }
 
 table Piece | bytes: Str {
@@ -210,54 +221,55 @@ table Piece | bytes: Str {
 
 test "no damage to CSV loses every key without a report" (pieces: List<Piece>) {
   rows = pieces.map(piece => piece.bytes).join("")
-  (keys, summary) = scan("k,n\n{rows}", :csv_column("k"))
+  (keys, summary) = scan("k,n\n{rows}", :csv_column("k", none))
   expect (keys.is_empty() and summary == Summary {}) == rows.trim().is_empty()
 }
 
 // Unlike `scan`, this keeps bytes that aren't UTF-8.
-fn keys_as_bytes(contents: [u8], field: Field) -> List<List<u8>> {
+fn keys_as_bytes(contents: [u8], field: Fields) -> List<List<u8>> {
   io.save("log", contents)
   var keys = List<List<u8>>()
-  _ = each_key(io.reader("log"), field, key => keys.push(copy key))
+  _ = each_key(io.reader("log"), field, (key, _) => keys.push(copy key))
   keys
 }
 
 test "a word or a key between tabs may be any bytes, and keeps its case" {
   keys: List<List<u8>> = [['a', 0xfe], ['a', 0xff], ['A', 0xff], ['a', 0]]
   log = after_blank_start(keys.join("\n"))
-  expect keys_as_bytes(log, each(Field.word(1), Field.between_tabs(1))) == keys
+  expect keys_as_bytes(log, each(Fields.word(1, none), Fields.between_tabs(1, none))) == keys
 }
 
 test "JSON and CSV keys keep their case and their spaces" {
   keys: List<Text> = ["ann", "Ann", " ann", "ann ", " "]
   lines = keys.map(key => json.object().text("k", key).finish())
-  expect scan(lines.join("\n"), :json_member("k")) == (keys, Summary {})
+  expect scan(lines.join("\n"), :json_member("k", none)) == (keys, Summary {})
   rows = keys.map(key => "{key},1\n").join("")
-  expect scan("k,n\n{rows}", :csv_column("k")) == (keys, Summary {})
+  expect scan("k,n\n{rows}", :csv_column("k", none)) == (keys, Summary {})
 }
 
 test "a JSON number or Boolean is a key as it's written" {
   keys: List<Text> = ["42", "42.0", "4.2e1", "-0", "true", "false"]
   lines = keys.map(key => "\{\"k\":{key}}")
-  expect scan(lines.join("\n"), :json_member("k")) == (keys, Summary {})
+  expect scan(lines.join("\n"), :json_member("k", none)) == (keys, Summary {})
 }
 
 test "a JSON object isn't a key, and nor is a member of something else" {
   lines = [`{"user":{"id":{}}}`, `{"user":"ann"}`, `{"user":[{"id":1}]}`, `{"id":1}`]
-  expect scan(lines.join("\n"), :json_member("user.id"))
+  expect scan(lines.join("\n"), :json_member("user.id", none))
     == ([], Summary { keyless: Skipped { lines: 4, first_line: 1 } })
 }
 
 test "a JSON or CSV record that isn't UTF-8 is malformed, even outside its key" {
   second_line = Summary { malformed: Skipped { lines: 1, first_line: 2 } }
-  expect scan(concat(["k,n\na,", [0xff], "\nb,1\n"]), :csv_column("k")) == (["b"], second_line)
+  expect scan(concat(["k,n\na,", [0xff], "\nb,1\n"]), :csv_column("k", none))
+    == (["b"], second_line)
   lines = concat([`{"k":"b"}`, "\n", `{"k":"a","n":"`, [0xff], `"}`])
-  expect scan(lines, :json_member("k")) == (["b"], second_line)
+  expect scan(lines, :json_member("k", none)) == (["b"], second_line)
 }
 
 test "deep nesting beside a JSON key doesn't hide it" {
   deep = "[".repeat(500) + "]".repeat(500)
-  expect scan("\{\"n\":{deep},\"k\":1}", :json_member("k")) == (["1"], Summary {})
+  expect scan("\{\"n\":{deep},\"k\":1}", :json_member("k", none)) == (["1"], Summary {})
 }
 
 type FewColumns = Int where 1 <= it <= 3
@@ -297,7 +309,7 @@ test "a column is found as a plain reading of each line finds it" (
     }
   }
 
-  field = if is_tsv { Field.between_tabs(column) } else { Field.word(column) }
+  field = if is_tsv { Fields.between_tabs(column, none) } else { Fields.word(column, none) }
   expect scan(text, field) == (keys, Summary { keyless: skipped(keyless) })
 }
 
@@ -311,7 +323,7 @@ table LogPiece | bytes: Str {
 
 // CSV has its own test, since each of its files has a header.
 test "logs that are joined have the keys that they have apart" (logs: List<List<LogPiece>>) {
-  field = each(Field.word(1), Field.between_tabs(1), Field.json_member("k"))
+  field = each(Fields.word(1, none), Fields.between_tabs(1, none), Fields.json_member("k", none))
   texts = logs.map(pieces => pieces.map(piece => piece.bytes).join("") + "\n")
   expect scan(texts.join(""), field).0 == texts.flat_map(text => scan(text, field).0)
 }
@@ -346,15 +358,16 @@ fn CsvFile.contents(self) -> Text {
 test "CSV files give the keys that were written, joined or apart" (files: List<CsvFile>) {
   keys = files.flat_map(file => file.records().map(row => "{row.k.name}"))
   texts = files.map(file => file.contents())
-  expect scan(texts.join(""), :csv_column("k")) == (keys, Summary {})
-  expect texts.flat_map(text => scan(text, :csv_column("k")).0) == keys
+  expect scan(texts.join(""), :csv_column("k", none)) == (keys, Summary {})
+  expect texts.flat_map(text => scan(text, :csv_column("k", none)).0) == keys
 }
 
 test "a later header has all of the first one's names, even those that are empty or span lines" {
-  expect scan("k,,\n1,,\n,,k\n,,2\nk,k,\n,,3\n", :csv_column("k"))
+  expect scan("k,,\n1,,\n,,k\n,,2\nk,k,\n,,3\n", :csv_column("k", none))
     == (["1", "2", "3"], Summary { keyless: Skipped { lines: 1, first_line: 5 } })
-  expect scan("k,\"a\nb\"\n1,x\n\"a\nb\",k\nx,2\n", :csv_column("k")) == (["1", "2"], Summary {})
-  expect scan("k,n\nn,k,k\nk\nN,k\nn ,k\n", :csv_column("k"))
+  expect scan("k,\"a\nb\"\n1,x\n\"a\nb\",k\nx,2\n", :csv_column("k", none))
+    == (["1", "2"], Summary {})
+  expect scan("k,n\nn,k,k\nk\nN,k\nn ,k\n", :csv_column("k", none))
     == (["N", "n "], Summary { malformed: Skipped { lines: 2, first_line: 2 } })
 }
 
@@ -367,7 +380,12 @@ fn check_against_model(texts: [Text], max_lines: Int) {
   lines = texts.map(text => text.bytes.replace("%", [0xff]))
   io.save("log", concat(["k,n\r\n", lines.flat_map(line => concat([line, "\r\n"]))]))
   var keys = List<Text>()
-  summary = each_csv_key(io.reader("log"), "k", key => keys.push(key.utf8_lossy()), max_lines)
+  summary = each_csv_key(
+    io.reader("log"),
+    Wanted { key: "k", by: none },
+    (key, _) => keys.push(key.utf8_lossy()),
+    max_lines,
+  )
 
   model = csv_model.read_body(lines, max_lines)
   expect keys == model.keys
@@ -423,13 +441,13 @@ test "no good row is lost to a stray quote before it" (numbers: List<u8>, start:
   keys = numbers.map(number => "{number}")
   other = each("x", `"x"`, `""`, "\"x\ny\"")
   rows = keys.map(key => "{key},{other}\n").join("")
-  expect scan("k,n\n{start.text},\"stray\n{rows}", :csv_column("k"))
+  expect scan("k,n\n{start.text},\"stray\n{rows}", :csv_column("k", none))
     == (keys, Summary { malformed: Skipped { lines: 1, first_line: 2 } })
 }
 
 type Scanned = read(List<Text>, Summary) | refused(Unusable)
 
-fn scan_or_refusal(contents: [u8], field: Field) -> Scanned {
+fn scan_or_refusal(contents: [u8], field: Fields) -> Scanned {
   (keys, summary) = scan(contents, field) catch Unusable(reason) { return :refused(reason) }
   :read(keys, summary)
 }
@@ -464,14 +482,14 @@ test "a hole is dropped even if a pipe delivers it a byte at a time"
     with Stdin = FakeStdin.new([]) {
   for at, byte in concat([nuls(40), "ann\n"]) { Stdin.after(1s * (at + 1), [byte]) }
   var keys = List<Text>()
-  _ = each_key(io.stdin(), :word(1), key => keys.push(key.utf8_lossy()))
+  _ = each_key(io.stdin(), :word(1, none), (key, _) => keys.push(key.utf8_lossy()))
   expect keys == ["ann"]
 }
 
 test "logs with holes give the same keys joined as apart, once the start is past" (
   logs: List<(u8, List<LogPiece>)>,
 ) {
-  field = each(Field.word(1), Field.between_tabs(1), Field.json_member("k"))
+  field = each(Fields.word(1, none), Fields.between_tabs(1, none), Fields.json_member("k", none))
   var holed = List<u8>(), whole = List<u8>()
   for (hole, pieces) in logs {
     text = pieces.map(piece => piece.bytes).join("") + "\n"
@@ -485,7 +503,7 @@ test "logs with holes give the same keys joined as apart, once the start is past
 test "a later hole is dropped from a CSV header, a row, a quoted cell and a line that's read again" {
   hole = "\0".repeat(each(1, 100_000))
   text = "k,n\n{hole}\u{feff}n,k\n{hole}1,\"a\n{hole}b\"\n2,\"stray\n{hole}3,c\0\n{hole}"
-  expect scan(after_blank_start(text), :csv_column("k"))
+  expect scan(after_blank_start(text), :csv_column("k", none))
     == (["a\nb", "c\0"], Summary { malformed: Skipped { lines: 1, first_line: 4101 } })
 }
 
@@ -509,7 +527,7 @@ test "an input is refused just if its first 4,096 bytes have a NUL, however they
   Stdin.after(1s, log[first_read..])
 
   var keys = 0
-  _ = each_key(io.stdin(), each(every_format), _ => { keys += 1 }) catch Unusable(reason) {
+  _ = each_key(io.stdin(), each(every_format), (_, _) => { keys += 1 }) catch Unusable(reason) {
     expect at < 4096 and keys == 0 and "{reason}".contains("binary")
     return
   }
@@ -525,9 +543,9 @@ test "however its lines end, a log gives all of its keys or is refused" (
   ending = each("\n", "\r\n", "\r")
   keys = numbers.map(number => "{number}")
   lines: List<Text> = match field {
-    :word(_) | :between_tabs(_) => keys
-    :json_member(_) => keys.map(key => "\{\"k\":{key}}")
-    :csv_column(_) => ["k"] + keys
+    :word(_, _) | :between_tabs(_, _) => keys
+    :json_member(_, _) => keys.map(key => "\{\"k\":{key}}")
+    :csv_column(_, _) => ["k"] + keys
   }
 
   text = lines.join(ending) + if is_last_line_ended { ending } else { "" }
@@ -537,4 +555,66 @@ test "however its lines end, a log gives all of its keys or is refused" (
   }
 
   expect scanned == (keys, Summary {})
+}
+
+// Returns each record as "key/group".
+fn scan_groups(contents: [u8], fields: Fields) -> (List<Text>, Summary) {
+  io.save("log", contents)
+  var records = List<Text>()
+  summary = each_key(
+    io.reader("log"),
+    fields,
+    (key, group) => records.push("{key.utf8_lossy()}/{group.utf8_lossy()}"),
+  )
+
+  (records, summary)
+}
+
+test "a record with no group has the empty one, and one with no key has none" {
+  keyless = Summary { keyless: Skipped { lines: 1, first_line: 3 } }
+  expect scan_groups("x ann  de\nx bob\nx\n", :word(2, 3)) == (["ann/de", "bob/"], keyless)
+  expect scan_groups(" d e\tann\n\tbob\nfr\n", :between_tabs(2, 1))
+    == (["ann/ d e", "bob/"], keyless)
+  expect scan_groups("g,k\n,bob\nfr,\n\"d,\r\ne\",ann\n", :csv_column("k", "g"))
+    == (["bob/", "ann/d,\ne"], keyless)
+  expect scan_groups(
+    [`{"k":1,"g":"de"}`, `{"k":2}`, `{"g":"fr"}`].join("\n"),
+    :json_member("k", "g"),
+  ) == (["1/de", "2/"], keyless)
+}
+
+test "a JSON group is read as a key is" {
+  (written, group) = each(
+    (`"\u0034\u0032"`, "42"),
+    (`42.0`, "42.0"),
+    (`false`, "false"),
+    (`1,"city":2`, "2"),
+    (`null`, ""),
+    (`["x"]`, ""),
+    (`{}`, ""),
+  )
+
+  line = "\{\"k\":true,\"geo\":\{\"city\":{written}}}"
+  expect scan_groups(line, :json_member("k", "geo.city")) == (["true/{group}"], Summary {})
+}
+
+test "joined CSV files give the groups that were written" (files: List<CsvFile>) {
+  records = files.flat_map(file => file.records().map(row => "{row.k.name}/{row.m.name}"))
+  joined = files.map(file => file.contents()).join("")
+  expect scan_groups(joined, :csv_column("k", "m")) == (records, Summary {})
+}
+
+test "a CSV header has to have the group's field, even if there are no rows" {
+  expect scan("k,n\n", :csv_column("k", "g")) fails Unusable.no_group_column
+}
+
+test "asking for groups changes no key and no warning" (lines: List<(LineStart, LineEnd)>) {
+  (plain, grouped) = each(
+    (Fields.word(1, none), Fields.word(1, 2)),
+    (Fields.between_tabs(1, none), Fields.between_tabs(1, 1)),
+    (Fields.csv_column("k", none), Fields.csv_column("k", "n")),
+  )
+
+  log = "k,n\n" + lines.map(((start, end)) => "{start.text}{end.text}\n").join("")
+  expect scan(log, grouped) == scan(log, plain)
 }

@@ -3,7 +3,7 @@ import cli
 import cores
 import io
 import ./feeding { Input }
-import ./logs { Field, Skipped }
+import ./logs { Fields, Skipped }
 import ./sketch { Estimate, Secret, Sketch }
 import ./sketch_file { SketchFile }
 import ./slot { Precision }
@@ -44,12 +44,12 @@ type Threads = Int where it >= 1
 // The run can't go on, and this is why.
 data Refusal { message: Text }
 
-fn parse_field(format: Format, field: Str) -> Field {
+fn parse_field(format: Format, field: Str) -> Fields {
   match format {
-    :words => :word(parse_column(field))
-    :tsv => :between_tabs(parse_column(field))
-    :csv => :csv_column(field)
-    :jsonl => :json_member(field)
+    :words => :word(parse_column(field), none)
+    :tsv => :between_tabs(parse_column(field), none)
+    :csv => :csv_column(field, none)
+    :jsonl => :json_member(field, none)
   }
 }
 

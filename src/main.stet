@@ -1,10 +1,11 @@
-// The uniques command: its options, its report and its exit codes.
+// The uniques command: its options, its warnings and its exit codes.
 import cli
 import cores
 import io
 import ./feeding { Input }
 import ./logs { Fields, Skipped }
-import ./sketch { Estimate, Secret, Sketch }
+import ./report
+import ./sketch { Secret, Sketch }
 import ./sketch_file { SketchFile }
 import ./slot { Precision }
 import ./tally { Tally }
@@ -75,10 +76,6 @@ fn warn_of_skipped(input: Input, skipped: Skipped, kind: Str) {
   warn("{input.name}: skipped {lines}, starting at line {skipped.first_line}")
 }
 
-fn report(estimate: Estimate) -> Text {
-  "count: {estimate.count.to_fixed(0)}\nstandard error: {estimate.standard_error().to_fixed(1)}\n"
-}
-
 fn check_precision(saved: Sketch, wanted: Precision?) {
   if wanted is some(precision) and precision != saved.precision {
     fail Refusal { message: "the sketch's precision is {saved.precision}, and can't be changed" }
@@ -138,7 +135,7 @@ fn run(options: Options) -> u8 {
     any feeding.feed_logs(_, inputs, _) returned (fed, summaries) {
       are_named(inputs, options.files)
         and summaries.size == inputs.size
-        and io.printed() == report(fed.total.estimate).bytes
+        and io.printed() == report.of(fed).bytes
         and result == if has_malformed_line(summaries) { 1 } else { 0 }
     }
   }
@@ -174,7 +171,7 @@ fn run(options: Options) -> u8 {
   if options.files.is_empty() and options.resume is some(named) {
     saved = sketch_file.load(named.text(), named.path())
     check_precision(saved.total, options.precision)
-    io.write_stdout(report(saved.total.estimate))
+    io.write_stdout(report.of(saved))
     return 0
   }
 
@@ -192,7 +189,7 @@ fn run(options: Options) -> u8 {
     warn_of_skipped(inputs[index], summary.malformed, "malformed")
   }
 
-  io.write_stdout(report(fed.total.estimate))
+  io.write_stdout(report.of(fed))
 
   // A malformed line may have had a key that's missing from the count.
   if summaries.any(summary => summary.malformed.lines > 0) { 1 } else { 0 }

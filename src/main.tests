@@ -6,6 +6,7 @@ import server/scenarios {
 }
 import sim
 import ./saving
+import ./sketch { Estimate }
 
 fn with_tool(scene: fn()) {
   scenarios.run(
@@ -39,11 +40,6 @@ test "a key counts once, in however many files" with scenarios {
     expect run_command("-f 2 monday -", input: "GET ann\nGET di\n") == counted(3)
     expect run_command("-f 1 --format tsv -", input: "a b\t1\na c\t2\n") == counted(2)
   })
-}
-
-test "the report has the count and the square root of its variance" {
-  expect report(Estimate { count: 1234.6, variance: 152.0 })
-    == "count: 1235\nstandard error: 12.3\n"
 }
 
 test "lines with no key are reported" with scenarios {

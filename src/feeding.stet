@@ -1,8 +1,8 @@
-// Has several threads read logs and feed their keys into one sketch.
+// Has several threads read logs and feed their records into one tally.
 import cores
 import io
 import ./logs { Fields, Summary }
-import ./sketch { Estimate, Secret }
+import ./sketch { Secret }
 import ./tally { Tally, TooManyGroups }
 
 // A log with no path is standard input.
@@ -10,34 +10,57 @@ pub data Input { name: Text, path: Path? }
 
 pub data UnusableInput { name: Text, reason: logs.Unusable }
 
-locked port Shared = Locked { feed, estimate, snapshot }
+locked port Shared = Locked { feed, snapshot }
 
 type Locked { tally: Tally }
   // The shared tally is never swapped for one that has seen less.
   claim every method { @tally.has_seen_all_of(old @tally) }
 
-fn Locked.feed(edit self, hash: u64) fails TooManyGroups {
-  claim before Tally.feed(_, fed, _) { fed == hash }
-  claim if succeeds { @tally.covers(hash, "") }
+fn Locked.feed(edit self, hash: u64, name: [u8]) fails TooManyGroups {
+  claim before Tally.feed(_, fed, group) { fed == hash and group == name }
+  claim if succeeds { @tally.covers(hash, name) }
 
-  @tally.feed(hash, "")
+  @tally.feed(hash, name)
 }
-
-fn Locked.estimate(self) -> Estimate { @tally.total.estimate }
 
 fn Locked.snapshot(self) -> Tally { @tally }
 
-// Threads that took the lock for each key would spend most of their time waiting for it. A batch is
-// a fixed number of keys, whatever their hashes, since an order of feeds that depended on the
-// hashes would bias the count.
+// Threads that took the lock for each key would spend most of their time waiting for it. Where a
+// batch ends never depends on its hashes, since an order of feeds that did would bias the count.
 const batch_size = 2048
 
-fn feed_batch(hashes: [u64]) {
-  proved require hashes.size <= 2048  // README.md promises this limit.
-  claim Shared.feed.calls.map(call => call.args.hash) == hashes
+// A batch ends early once its groups' names take this much, or it would hold 2,048 long ones.
+const batch_name_bytes = 65_536
+
+// The records' names are kept end to end, which saves an allocation for each.
+data Batch { records: List<Record> = [], names: List<u8> = [] }
+data Record { hash: u64, name_start: Size, name_end: Size }
+
+fn Batch.add(edit self, hash: u64, name: [u8]) {
+  name_start = @names.size
+  @names.extend(name)
+  @records.push(Record { hash, name_start, name_end: @names.size })
+}
+
+fn Batch.is_full(self) -> Bool {
+  @records.size >= batch_size or @names.size >= batch_name_bytes
+}
+
+fn Batch.clear(edit self) {
+  @records.clear()
+  @names.clear()
+}
+
+fn feed_batch(batch: Batch) {
+  proved require batch.records.size <= 2048  // README.md promises this limit.
+  claim if succeeds {
+    Shared.feed.calls.map(call => call.args.hash) == batch.records.map(record => record.hash)
+  }
 
   atomic Shared {
-    for hash in hashes { Shared.feed(hash) }
+    for record in batch.records {
+      Shared.feed(record.hash, batch.names[record.name_start..record.name_end])
+    }
   }
 }
 
@@ -49,13 +72,13 @@ fn feed_log(input: Input, fields: Fields, secret: Secret) -> Summary {
       and (any logs.each_key(_, used, _) returned found { used == fields and result == found })
   }
 
-  var batch = List<u64>()
-  summary = logs.each_key(io.reader_or_stdin(input.path), fields, (key, _) => {
-    // However long the log is, a thread holds less than a batch of its keys.
-    invariant batch.size < batch_size
+  var batch = Batch {}
+  summary = logs.each_key(io.reader_or_stdin(input.path), fields, (key, group) => {
+    // However long the log is, a thread holds less than a batch of its records.
+    invariant batch.records.size < batch_size and batch.names.size < batch_name_bytes
 
-    batch.push(sketch.hash_key(secret, key))
-    if batch.size == batch_size {
+    batch.add(sketch.hash_key(secret, key), group)
+    if batch.is_full() {
       feed_batch(batch)
       batch.clear()
     }

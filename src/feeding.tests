@@ -2,46 +2,64 @@ import concurrency_check { Call, Timing }
 import system { FakeDisk, FakeStdin }
 import tasks
 import ./model { Model }
-import ./sketch { Sketch }
+import ./sketch { Estimate, Sketch }
 import ./slot
+import ./tally { Grouping }
 
 with Fs, Disk, FileInfo, FileControl = FakeDisk.new()
 
 const secret: Secret = [7; 16]
 
-fn empty(precision: slot.Precision) -> Tally {
-  Tally.new(Sketch.new(secret, precision), :ungrouped)
+fn empty(precision: slot.Precision, grouping: Grouping = :ungrouped) -> Tally {
+  Tally.new(Sketch.new(secret, precision), grouping)
 }
 
 // There are few registers and ranks, so that threads often compete for the same one.
-data Target { index: Index, rank: Rank }
+data Target { index: Index, rank: Rank, group: Group }
+type Group = a | b
 type Index = Int where 0 <= it <= 2
 type Rank = Int where 1 <= it <= 6
 
 fn Target.hash(self) -> u64 { (u64(@index) << 60) | (u64(1) << (60 - @rank)) }
 
 type Request = feed(Target, Target) | look
-type Response = fed | saw(Estimate)
+type Response = fed | saw(Tally)
 type Requests = List<Request> where it.size <= 4
 
 fn respond(request: Request) -> Response {
   match request {
     :feed(first, second) => {
-      feed_batch([first.hash(), second.hash()]) catch _ { panic("there are few groups") }
+      var batch = Batch {}
+      for target in [first, second] { batch.add(target.hash(), target.group.name) }
+      feed_batch(batch) catch _ { panic("there are few groups") }
       :fed
     }
-    :look => :saw(Shared.estimate())
+    :look => :saw(Shared.snapshot())
   }
 }
 
-fn fits(edit model: Model, call: Call<Request, Response>) -> Bool {
+// One order of feeds has to explain the total and the groups together.
+data Models { is_grouped: Bool, total: Model, groups: Map<Text, Model> = Map() }
+
+fn agree(model: Model, seen: Estimate) -> Bool { model.agrees_with(seen.count, seen.variance) }
+
+fn fits(edit models: Models, call: Call<Request, Response>) -> Bool {
   match call.request {
     :feed(first, second) => {
-      model.feed(first.hash())
-      model.feed(second.hash())
+      for target in [first, second] {
+        models.total.feed(target.hash())
+        if not models.is_grouped { continue }
+        models.groups.get_or_insert(target.group.name, Model.new(4)).feed(target.hash())
+      }
+
       true
     }
-    :look => call.result is some(:saw(seen)) and model.agrees_with(seen.count, seen.variance)
+    :look => call.result is some(:saw(seen))
+      and agree(models.total, seen.total.estimate)
+      and models.groups.size == seen.groups.size
+      and models.groups.all(
+        (name, model) => seen.groups.get(name.bytes) is some(group) and agree(model, group.estimate)
+      )
   }
 }
 
@@ -50,7 +68,8 @@ test "threaded feeding matches some sequential order of feeds" (
   second: Requests,
   third: Requests,
 ) {
-  with Shared = Locked { tally: empty(4) } {
+  grouping = each(Grouping.ungrouped, Grouping.by_value)
+  with Shared = Locked { tally: empty(4, grouping) } {
     var histories = cores.map([first, second, third], requests => {
       requests.map(request => concurrency_check.call(request, Timing {}, respond))
     })
@@ -58,7 +77,8 @@ test "threaded feeding matches some sequential order of feeds" (
     histories.push([concurrency_check.call(Request.look, Timing {}, respond)])
     calls = concurrency_check.merge(histories)
     expect calls.all(call => call.result is not none)
-    expect concurrency_check.find_violation(Model.new(4), calls, fits) is none
+    models = Models { is_grouped: grouping is :by_value, total: Model.new(4) }
+    expect concurrency_check.find_violation(models, calls, fits) is none
   }
 }
 
@@ -122,5 +142,43 @@ test "a read that fails never leaves a count of part of the input" {
   simulate(() => {
     (fed, _) = feed_logs(empty(12), inputs, :word(1, none)) catch io.Error(_) { return }
     expect fed.total.registers == feed_in_order(90).registers
+  })
+}
+
+// Saves a log of these keys, each in the group that's named by its last digit and this padding.
+fn save_grouped_log(name: Str, keys: [Int], padding: Str = "") -> Input {
+  io.save("./{name}", keys.map(key => "{key} {key % 10}{padding}\n").join(""))
+  Input { name, path: "./{name}" }
+}
+
+test "a group is exactly what its records alone give, and the total is as it is without groups" {
+  (records, padding) =
+    each((2 * batch_size + 9, ""), (200, "x".repeat(1000)), (9, "x".repeat(70_000)))
+  keys = List.filled_by(records, index => index * index % 1009)
+  log = save_grouped_log("all", keys, padding)
+  (fed, _) = feed_logs(empty(6, :by_value), [log], :word(1, 2))
+  expect fed.total == feed_logs(empty(6), [log], :word(1, none)).0.total
+
+  by_digit = keys.group_by(key => key % 10)
+  expect fed.groups.size == by_digit.size
+  for digit, own in by_digit {
+    (alone, _) = feed_logs(empty(6), [save_grouped_log("own", own)], :word(1, none))
+    expect fed.groups.get("{digit}{padding}".bytes) == alone.total
+  }
+}
+
+test "threads that make the same groups at once lose no key, and repeating them changes nothing" {
+  inputs = [0, 1, 2].map(from => save_grouped_log("{from}", [from, from + 1, from + 10, 21]))
+  (expected, _) = feed_logs(
+    empty(12, :by_value),
+    [save_grouped_log("all", [0, 1, 2, 3, 10, 11, 12, 21])],
+    :word(1, 2),
+  )
+
+  simulate(only: [], () => {
+    (fed, _) = feed_logs(empty(12, :by_value), inputs, :word(1, 2))
+    expect fed.total.registers == expected.total.registers and fed.groups.size == 4
+    for name, group in expected.groups { expect fed.groups[name].registers == group.registers }
+    expect feed_logs(fed, inputs, :word(1, 2)).0 == fed
   })
 }

@@ -8,7 +8,7 @@ import ./report
 import ./sketch { Secret, Sketch }
 import ./sketch_file { SketchFile }
 import ./slot { Precision }
-import ./tally { Tally }
+import ./tally { Grouping, Tally }
 
 // Nothing writes a file but a save. A peek begins an update, and always abandons it.
 claim never uses files except [files.read, SketchFile.save, sketch_file.peek]
@@ -17,11 +17,12 @@ claim never uses files except [files.read, SketchFile.save, sketch_file.peek]
 data Options {
   files: List<cli.FileOrDash>,
   field: Text?,             // the key's column number from 1, or its name in csv and jsonl
+  by: Text?,                // count each value of this second field too, as a group
   format: Format = :words,  // how a record is divided into fields
   precision: Precision?,    // use 2^N registers (default: 14)
   threads: Threads?,        // read at most N files at once (default: one for each core)
   save: cli.File?,          // save the sketch in a new file
-  resume: cli.File?,        // add to a saved sketch, or with no FILE, just print its count
+  resume: cli.File?,        // add to a saved sketch, or with no FILE, just print its report
 }
   where not files.is_empty() or resume is not none, "name at least one FILE",
     files.count(file => file.text() == "-") <= 1, "standard input can only be read once",
@@ -30,6 +31,7 @@ data Options {
 Options is cli.Cli {
   files as "FILE"
   field as "-f --field FIELD"
+  by as "--by FIELD"
   format as "--format"
   precision as "-p --precision N"
   threads as "-j --threads N"
@@ -45,18 +47,19 @@ type Threads = Int where it >= 1
 // The run can't go on, and this is why.
 data Refusal { message: Text }
 
-fn parse_field(format: Format, field: Str) -> Fields {
+fn parse_fields(format: Format, key: Str, by: Text?) -> Fields {
   match format {
-    :words => :word(parse_column(field), none)
-    :tsv => :between_tabs(parse_column(field), none)
-    :csv => :csv_column(field, none)
-    :jsonl => :json_member(field, none)
+    :words => :word(parse_column("--field", key), by.map(field => parse_column("--by", field)))
+    :tsv =>
+      :between_tabs(parse_column("--field", key), by.map(field => parse_column("--by", field)))
+    :csv => :csv_column(key, by)
+    :jsonl => :json_member(key, by)
   }
 }
 
-fn parse_column(field: Str) -> logs.Column {
+fn parse_column(option: Str, field: Str) -> logs.Column {
   if field.to_int() is some(number) and logs.Column.of(number) is some(column) { return column }
-  fail Refusal { message: "in this --format, --field has to be a column number, counting from 1" }
+  fail Refusal { message: "in this --format, {option} has to be a column number, counting from 1" }
 }
 
 fn new_secret() -> Secret {
@@ -76,9 +79,23 @@ fn warn_of_skipped(input: Input, skipped: Skipped, kind: Str) {
   warn("{input.name}: skipped {lines}, starting at line {skipped.first_line}")
 }
 
-fn check_precision(saved: Sketch, wanted: Precision?) {
-  if wanted is some(precision) and precision != saved.precision {
-    fail Refusal { message: "the sketch's precision is {saved.precision}, and can't be changed" }
+fn Options.grouping(self) -> Grouping {
+  if @by is none { :ungrouped } else { :by_value }
+}
+
+// Refuses options that don't suit the sketch that's being resumed.
+fn check_resumable(saved: Tally, options: Options) {
+  precision = saved.total.precision
+  if options.precision is some(wanted) and wanted != precision {
+    fail Refusal { message: "the sketch's precision is {precision}, and can't be changed" }
+  }
+
+  if saved.grouping is :ungrouped and options.by is not none {
+    fail Refusal { message: "the sketch was saved without groups, so leave out --by" }
+  }
+
+  if saved.grouping is not :ungrouped and options.by is none and not options.files.is_empty() {
+    fail Refusal { message: "the sketch is grouped, so --by is needed to add logs to it" }
   }
 }
 
@@ -108,12 +125,12 @@ fn is_also_dash(pipe: io.Stat, inputs: [Input]) -> Bool {
 fn open_sketch(options: Options) -> (Tally, SketchFile?) {
   if options.resume is some(named) {
     (file, saved) = sketch_file.resume(named.text(), named.path())
-    check_precision(saved.total, options.precision)
+    check_resumable(saved, options)
     return (saved, file)
   }
 
   total = Sketch.new(new_secret(), options.precision else default_precision)
-  fresh = Tally.new(total, :ungrouped)
+  fresh = Tally.new(total, options.grouping())
   named = options.save else return (fresh, none)
   (fresh, sketch_file.prepare_new(named.text(), named.path()))
 }
@@ -170,18 +187,18 @@ fn run(options: Options) -> u8 {
 
   if options.files.is_empty() and options.resume is some(named) {
     saved = sketch_file.load(named.text(), named.path())
-    check_precision(saved.total, options.precision)
+    check_resumable(saved, options)
     io.write_stdout(report.of(saved))
     return 0
   }
 
   if options.threads is some(threads) { cores.at_most(threads) }
   field_name = options.field else fail Refusal { message: "--field is needed" }
-  field = parse_field(options.format, field_name)
+  fields = parse_fields(options.format, field_name, options.by)
   inputs = options.files.map(file => Input { name: file.text(), path: file.path() })
   check_pipes(inputs)
   (start, destination) = open_sketch(options)
-  (fed, summaries) = feeding.feed_logs(start, inputs, field)
+  (fed, summaries) = feeding.feed_logs(start, inputs, fields)
   if destination is some(file) { file.save(fed) }
 
   for index, summary in summaries {

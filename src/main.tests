@@ -230,6 +230,8 @@ test "a wrong command line is refused" with scenarios {
     ("-f 2", "at least one FILE"),
     ("-f 0 monday", "column number"),
     ("-f user monday", "column number"),
+    ("-f 2 --by 0 monday", "--by has to be a column number"),
+    ("-f 2 --format tsv --by day monday", "--by has to be a column number"),
     ("-f 2 -p 3 monday", "4 to 24"),
     ("-f 2 -p 25 monday", "4 to 24"),
     ("-f 2 -j 0 monday", "--threads"),
@@ -433,5 +435,100 @@ test "if the count can't be printed, the run fails but its sketch is saved" with
     unheard.close_input()
     expect unheard.wait_for_exit(1s) == 2
     expect run_command("--resume s") == counted(2)
+  })
+}
+
+// Each group is given as its name, a tab and its count.
+fn grouped(count: Int, groups: [Text], stderr: Str = "") -> CommandResult {
+  lines = groups.map(group => "{group}\t0.0\n").join("")
+  CommandResult { stdout: counted(count).stdout + lines, stderr }
+}
+
+test "a key counts once in each of its groups, and once in the total" with scenarios {
+  with_tool(() => {
+    expect run_command("-p 20 -f 2 --by 1 monday tuesday") == grouped(3, ["GET\t3", "PUT\t1"])
+    expect run_command("-p 20 -f 2 --by 3 monday") == grouped(2, ["\t2"])
+
+    joined = "ann de\n".repeat(600) + "{nuls(8)}ann de\nbob fr\n"
+    expect run_command("-p 20 -f 1 --by 2 -", input: joined) == grouped(2, ["de\t1", "fr\t1"])
+  })
+}
+
+test "a CSV file without the group's field fails the run" with scenarios {
+  with_tool(() => {
+    write_file("a.csv", "user,day\nann,1\n")
+    write_file("b.csv", "user,page\nbob,1\n")
+    expect run_command("--format csv -f user --by day --save s a.csv b.csv")
+      == refused("b.csv: its header doesn't have that field for --by")
+    expect read_file_bytes("s") is none
+  })
+}
+
+test "a resumed sketch keeps its groups, may add more, and is unchanged by what it has seen"
+    with scenarios {
+  with_tool(() => {
+    expect run_command("-p 20 -f 2 --by 1 --save s tuesday") == grouped(2, ["GET\t2"])
+    both = grouped(3, ["GET\t3", "PUT\t1"])
+    expect run_command("-f 2 --by 1 --resume s monday") == both
+    expect run_command("--resume s") == both and run_command("--resume s --by 1") == both
+
+    saved = read_file_bytes("s")
+    expect run_command("-f 2 --by 1 --resume s monday tuesday") == both
+    expect read_file_bytes("s") == saved
+  })
+}
+
+test "a sketch stays grouped or ungrouped, even if it's empty" with scenarios {
+  (arguments, message) = each(
+    ("--resume with monday", "the sketch is grouped, so --by is needed to add logs to it"),
+    ("--resume without --by 1 monday", "the sketch was saved without groups, so leave out --by"),
+    ("--resume without --by 1", "the sketch was saved without groups, so leave out --by"),
+    ("--resume without with", "with: it's a saved sketch, and not a log"),
+  )
+
+  with_tool(() => {
+    expect run_command("-f 2 --by 1 --save with empty") == counted(0)
+    expect run_command("-f 2 --save without empty") == counted(0)
+    before = ["with", "without"].map(name => read_file_bytes(name))
+    expect run_command("-f 2 {arguments}") == refused(message)
+    expect ["with", "without"].map(name => read_file_bytes(name)) == before
+  })
+}
+
+test "precision 24 has room for 16 groups, of which the empty name is one" with scenarios {
+  sixteen = "ponmlkjihgfedcba".chars.map(name => "ann\t{name}\n").join("")
+  command = "-p 24 --format tsv -f 1 --by 2"
+  with_tool(() => {
+    groups = "abcdefghijklmnop".chars.map(name => "{name}\t{if name == 'a' { 2 } else { 1 }}")
+    warning = "uniques: -: skipped 1 keyless line, starting at line 17\n"
+    expect run_command("{command} -", input: "{sixteen}\tq\nbob\ta\n")
+      == grouped(2, groups, warning)
+    expect run_command("{command} --save s -", input: "{sixteen}bob\t\n")
+      == refused("there are more than 16 groups, which is the limit at this precision")
+    expect read_file_bytes("s") is none
+  })
+}
+
+fn save_monday_by_method() {
+  write_file("s", saving.encode(Tally.new(Sketch.new([7; 16], 8), :by_value)))
+  expect run_command("-f 2 --by 1 --resume s monday").exit_code == 0
+}
+
+test "whatever fails, a grouped sketch is the old one or the new one" with scenarios {
+  with_tool(() => {
+    save_monday_by_method()
+    check_all_or_nothing("-f 1 --by 2 --resume s tuesday")
+  })
+}
+
+test "two runs that add groups at once act as if one ran after the other" with scenarios {
+  with_tool(() => {
+    save_monday_by_method()
+    check_concurrent(
+      "-f 1 --by 2 --resume s tuesday",
+      "-f 2 --by 3 --resume s monday",
+      reads: ["--resume s"],
+      busy: ["another run"],
+    )
   })
 }

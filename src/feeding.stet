@@ -3,7 +3,7 @@ import cores
 import io
 import ./logs { Fields, Summary }
 import ./sketch { Secret }
-import ./tally { Tally, TooManyGroups }
+import ./tally { Grouping, Tally, TooManyGroups }
 
 // A log with no path is standard input.
 pub data Input { name: Text, path: Path? }
@@ -65,7 +65,7 @@ fn feed_batch(batch: Batch) {
 }
 
 // Reading and hashing happen without the lock.
-fn feed_log(input: Input, fields: Fields, secret: Secret) -> Summary {
+fn feed_log(input: Input, fields: Fields, secret: Secret, grouping: Grouping) -> Summary {
   // It reads this log, and reports the lines that were skipped there.
   claim if succeeds {
     (any io.reader_or_stdin(path) returned _ { identical(path, input.path) })
@@ -73,11 +73,11 @@ fn feed_log(input: Input, fields: Fields, secret: Secret) -> Summary {
   }
 
   var batch = Batch {}
-  summary = logs.each_key(io.reader_or_stdin(input.path), fields, (key, group) => {
+  summary = logs.each_key(io.reader_or_stdin(input.path), fields, (key, value) => {
     // However long the log is, a thread holds less than a batch of its records.
     invariant batch.records.size < batch_size and batch.names.size < batch_name_bytes
 
-    batch.add(sketch.hash_key(secret, key), group)
+    batch.add(sketch.hash_key(secret, key), grouping.name_for(value))
     if batch.is_full() {
       feed_batch(batch)
       batch.clear()
@@ -103,7 +103,7 @@ pub fn feed_logs(take start: Tally, inputs: [Input], fields: Fields) -> (Tally, 
   // Each log is read, and has its own summary. The tally is taken only after that.
   claim if succeeds {
     every index, input in inputs {
-      any feed_log(fed, used, _) returned summary {
+      any feed_log(fed, used, _, _) returned summary {
         identical(fed, input) and used == fields and result.1[index] == summary
       }
     }
@@ -111,7 +111,7 @@ pub fn feed_logs(take start: Tally, inputs: [Input], fields: Fields) -> (Tally, 
 
   claim before Locked.snapshot(_) {
     every input in inputs {
-      any feed_log(fed, _, _) returned _ { identical(fed, input) }
+      any feed_log(fed, _, _, _) returned _ { identical(fed, input) }
     }
   }
 
@@ -120,8 +120,9 @@ pub fn feed_logs(take start: Tally, inputs: [Input], fields: Fields) -> (Tally, 
   }
 
   secret = start.total.secret
+  grouping = start.grouping
   with Shared = Locked { tally: start } {
-    summaries = cores.map(inputs, input => feed_log(input, fields, secret))
+    summaries = cores.map(inputs, input => feed_log(input, fields, secret, grouping))
     (Shared.snapshot(), summaries)
   }
 }

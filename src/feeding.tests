@@ -4,7 +4,6 @@ import tasks
 import ./model { Model }
 import ./sketch { Estimate, Sketch }
 import ./slot
-import ./tally { Grouping }
 
 with Fs, Disk, FileInfo, FileControl = FakeDisk.new()
 
@@ -108,7 +107,7 @@ test "full batches are fed before their log ends" with Stdin = FakeStdin.new([])
   Stdin.after(1h, "0\n")
   with Shared = Locked { tally: empty(12) } {
     (_, meanwhile) = tasks.all(
-      () => feed_log(Input { name: "-", path: none }, :word(1, none), secret),
+      () => feed_log(Input { name: "-", path: none }, :word(1, none), secret, :ungrouped),
       () => {
         _ = tasks.sleep(1m)
         Shared.snapshot()

@@ -8,7 +8,7 @@ import ./report
 import ./sketch { Secret, Sketch }
 import ./sketch_file { SketchFile }
 import ./slot { Precision }
-import ./tally { Grouping, Tally }
+import ./tally { Grouping, Prefix, Tally }
 
 // Nothing writes a file but a save. A peek begins an update, and always abandons it.
 claim never uses files except [files.read, SketchFile.save, sketch_file.peek]
@@ -18,6 +18,7 @@ data Options {
   files: List<cli.FileOrDash>,
   field: Text?,             // the key's column number from 1, or its name in csv and jsonl
   by: Text?,                // count each value of this second field too, as a group
+  prefix: Prefix?,          // name each group by the first N characters of that value
   format: Format = :words,  // how a record is divided into fields
   precision: Precision?,    // use 2^N registers (default: 14)
   threads: Threads?,        // read at most N files at once (default: one for each core)
@@ -26,12 +27,14 @@ data Options {
 }
   where not files.is_empty() or resume is not none, "name at least one FILE",
     files.count(file => file.text() == "-") <= 1, "standard input can only be read once",
-    save is none or resume is none, "--resume saves to its own file, so leave out --save"
+    save is none or resume is none, "--resume saves to its own file, so leave out --save",
+    prefix is none or by is not none, "--prefix needs --by"
 
 Options is cli.Cli {
   files as "FILE"
   field as "-f --field FIELD"
   by as "--by FIELD"
+  prefix as "--prefix N"
   format as "--format"
   precision as "-p --precision N"
   threads as "-j --threads N"
@@ -80,7 +83,8 @@ fn warn_of_skipped(input: Input, skipped: Skipped, kind: Str) {
 }
 
 fn Options.grouping(self) -> Grouping {
-  if @by is none { :ungrouped } else { :by_value }
+  if @by is none { return :ungrouped }
+  if @prefix is some(prefix) { :by_prefix(prefix) } else { :by_value }
 }
 
 // Refuses options that don't suit the sketch that's being resumed.
@@ -96,6 +100,15 @@ fn check_resumable(saved: Tally, options: Options) {
 
   if saved.grouping is not :ungrouped and options.by is none and not options.files.is_empty() {
     fail Refusal { message: "the sketch is grouped, so --by is needed to add logs to it" }
+  }
+
+  if options.prefix is some(wanted) {
+    :by_prefix(prefix) = saved.grouping
+      else fail Refusal { message: "the sketch was saved without a prefix, so leave out --prefix" }
+
+    if wanted != prefix {
+      fail Refusal { message: "the sketch's --prefix is {prefix}, and can't be changed" }
+    }
   }
 }
 

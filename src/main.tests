@@ -232,6 +232,9 @@ test "a wrong command line is refused" with scenarios {
     ("-f user monday", "column number"),
     ("-f 2 --by 0 monday", "--by has to be a column number"),
     ("-f 2 --format tsv --by day monday", "--by has to be a column number"),
+    ("-f 2 --prefix 3 monday", "--prefix needs --by"),
+    ("--resume s --prefix 3", "--prefix needs --by"),
+    ("-f 2 --by 1 --prefix 0 monday", "--prefix"),
     ("-f 2 -p 3 monday", "4 to 24"),
     ("-f 2 -p 25 monday", "4 to 24"),
     ("-f 2 -j 0 monday", "--threads"),
@@ -530,5 +533,75 @@ test "two runs that add groups at once act as if one ran after the other" with s
       reads: ["--resume s"],
       busy: ["another run"],
     )
+  })
+}
+
+test "days are counted by a prefix, which a resumed sketch keeps in another format" with scenarios {
+  with_tool(() => {
+    write_file(
+      "a.log",
+      "ann 2026-06-02T08:00:00Z\nann 2026-06-01T09:30:00Z\nbob 2026-06-01T09:31:00Z\n",
+    )
+    write_file("b.log", "ann 2026-06-01T23:59:59Z\ncy 2026-06-02T10:00:00Z\ndee\n")
+    expect run_command("-p 20 -f 1 --by 2 --prefix 10 --save s a.log b.log")
+      == grouped(4, ["\t1", "2026-06-01\t2", "2026-06-02\t2"])
+
+    rows = """
+      time,user
+      2026-06-01T12:00:00Z,bob
+      2026-06-02T12:00:00Z,bob
+      2026-06-09T12:00:00Z,
+      user,time
+      eve,"2026-06-03T01:00:00Z"
+      ann,2026-07
+      dee,
+
+      """
+    days: List<Text> = ["\t1", "2026-06-01\t2", "2026-06-02\t3", "2026-06-03\t1", "2026-07\t1"]
+    expect run_command("--format csv -f user --by time --resume s -", input: rows)
+      == grouped(5, days, "uniques: -: skipped 1 keyless line, starting at line 4\n")
+    expect run_command("-f 1 --resume s -", input: "fay 2026-06-04T00:00:00Z\n")
+      == refused("the sketch is grouped, so --by is needed to add logs to it")
+    expect run_command("--resume s") == grouped(5, days)
+    expect run_command("-f 1 --by 2 --prefix 10 --resume s b.log") == grouped(5, days)
+  })
+}
+
+test "a prefix cuts a JSON group by its characters, and never cuts a key" with scenarios {
+  lines = [
+    `{"user": {"id": "customer1"}, "geo": {"city": "Zürich"}}`,
+    `{"user": {"id": "customer2"}, "geo": {"city": "Zürichberg"}}`,
+    `{"user": {"id": "customer1"}, "geo": {"city": "a\tb\n"}}`,
+    `{"user": {"id": "customer1"}, "geo": {"city": "a\\b"}}`,
+    `{"user": {"id": "customer2"}, "geo": {"city": "a b"}}`,
+    `{"user": {"id": 7}, "geo": {"city": 42}}`,
+    `{"user": {"id": "7"}, "geo": {"city": "42"}}`,
+    `{"user": {"id": 7}, "geo": {"city": null}}`,
+    `{"user": {"id": "customer1"}, "geo": {"city": ["x"]}}`,
+    `{"user":{"id":"customer9"},"geo":{"city":"Oslo"}`,
+    `{"geo": {"city": "Rome"}}`,
+  ]
+
+  with_tool(() => {
+    write_file("e", lines.join("\n"))
+    cities: List<Text> = ["\t2", "42\t1", "Züri\t2", "a\\x09b\\x0a\t1", "a b\t1", "a\\\\b\t1"]
+    warnings = "uniques: e: skipped 1 keyless line, starting at line 11\n"
+      + "uniques: e: skipped 1 malformed line, starting at line 10\n"
+    expect run_command("-p 20 --format jsonl -f user.id --by geo.city --prefix 4 e")
+      == CommandResult { ..grouped(3, cities, warnings), exit_code: 1 }
+  })
+}
+
+test "a prefix can't be changed, or given to a sketch that has none" with scenarios {
+  logs = each("", "tuesday")
+  with_tool(() => {
+    expect run_command("-f 2 --by 1 --prefix 2 --save cut empty") == counted(0)
+    expect run_command("-f 2 --by 1 --save whole empty") == counted(0)
+    before = ["cut", "whole"].map(name => read_file_bytes(name))
+    expect run_command("-f 2 --by 1 --prefix 3 --resume cut {logs}")
+      == refused("the sketch's --prefix is 2, and can't be changed")
+    expect run_command("-f 2 --by 1 --prefix 2 --resume whole {logs}")
+      == refused("the sketch was saved without a prefix, so leave out --prefix")
+    expect ["cut", "whole"].map(name => read_file_bytes(name)) == before
   })
 }

@@ -9,6 +9,18 @@ pub type Prefix = Int where it >= 1
 // What names a record's group: its whole value, or that many of its first characters.
 pub type Grouping = ungrouped | by_value | by_prefix(Prefix)
 
+// A character is a code point, or a byte that isn't part of valid UTF-8.
+pub fn Grouping.name_for(self, value: [u8]) -> [u8] {
+  :by_prefix(characters) = self else return value
+  var end = 0
+  for _ in 0..characters {
+    if end == value.size { break }
+    end += if value.decode_char(end) is some((_, size)) { size } else { 1 }
+  }
+
+  value[..end]
+}
+
 pub data TooManyGroups { limit: Int }
 
 pub fn max_groups(precision: Precision) -> Int { min(1 << (28 - precision), 65_536) }

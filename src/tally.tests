@@ -1,3 +1,4 @@
+import codec
 import ./model { Model }
 
 fn empty(precision: Precision, grouping: Grouping = :by_value) -> Tally {
@@ -58,4 +59,32 @@ test "a full tally takes keys for its groups, and one more group changes nothing
   before = copy full
   expect full.feed(1 << 57, "") fails TooManyGroups { limit: 65_536 }
   expect full == before
+}
+
+// However these are put together, each stays as many characters as it is alone.
+table Piece  | in_hex: Str | is_one_character: Bool {
+  ascii      | "61"        | true
+  two_bytes  | "c3bc"      | true
+  combining  | "cc88"      | true
+  three      | "e282ac"    | true
+  four       | "f09f9880"  | true
+  never_used | "ff"        | true
+  cut_off    | "e282"      | false
+  too_long   | "c0af"      | false
+  surrogate  | "eda080"    | false
+}
+
+fn Piece.characters(self) -> List<List<u8>> {
+  bytes = codec.from_hex(@in_hex) else panic("it's hex")
+  if @is_one_character { [bytes] } else { bytes.map(byte => [byte]) }
+}
+
+test "a prefix counts code points, and each byte that isn't part of one" (pieces: List<Piece>) {
+  characters = pieces.flat_map(piece => piece.characters())
+  value = characters.join("")
+  expect Grouping.by_value.name_for(value) == value
+  expect Grouping.by_prefix(Int.max_value()).name_for(value) == value
+  for count in 1..=characters.size + 1 {
+    expect Grouping.by_prefix(count).name_for(value) == characters.first_items(count).join("")
+  }
 }

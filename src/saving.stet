@@ -7,6 +7,7 @@ import ./tally { Grouping, Tally }
 
 pub const signature = "uniques sketch\n"
 const grouped_signature = "uniques sketch with groups\n"
+pub const max_signature_size = grouped_signature.size
 const checksum_size = 4
 
 data Saved { secret: Secret, precision: Precision, registers: List<u8>, estimate: Estimate }

@@ -1,7 +1,6 @@
 // Loads and saves the sketch's file. It holds the secret, so only its owner may read it.
 import io
 import ./saving
-import ./slot
 import ./tally { Tally }
 
 pub type Problem = exists | missing | not_a_sketch | changed
@@ -15,9 +14,6 @@ pub table describe(problem: Problem) -> Str {
   :changed      => "another run saved it first, so nothing was saved. Run this again"
 }
 
-// Twice the size of the largest sketch, so that a log that's named by mistake isn't read in whole.
-const max_bytes = 2 * slot.register_count(24)
-
 // A file that this run will write, and what it had when the run began.
 pub type SketchFile { name: Text, path: Path, contents: List<u8>? }
 
@@ -29,10 +25,10 @@ fn peek(name: Str, path: Path) -> SketchFile {
   claim io.update_private never returned _
   claim never uses files except [io.update_private]
 
-  io.update_private(path, max_bytes, contents => fail Peeked { contents }) catch e {
+  io.update_private(path, contents => fail Peeked { contents }) catch e {
     match e {
       Peeked(peeked) => return SketchFile { name, path, contents: peeked.contents }
-      io.Error(failure) => fail_to_read(name, failure)
+      io.Error(failure) => fail failure
     }
   }
 
@@ -45,20 +41,22 @@ pub fn prepare_new(name: Str, path: Path) -> SketchFile {
 }
 
 pub fn resume(name: Str, path: Path) -> (SketchFile, Tally) {
+  if io.stat(path) is some(stat) and stat.kind is :file { _ = open(name, path) }
   file = peek(name, path)
   contents = file.contents else fail Error { name, problem: :missing }
   loaded = decode(name, contents)
   (file, loaded)
 }
 
-pub fn load(name: Str, path: Path) -> Tally {
-  contents = io.read(path, max_bytes) catch failure { fail_to_read(name, failure) }
-  decode(name, contents)
-}
+pub fn load(name: Str, path: Path) -> Tally { decode(name, open(name, path).read_all()) }
 
-fn fail_to_read(name: Str, failure: io.Error) -> never {
-  if failure.reason is :too_large { fail Error { name, problem: :not_a_sketch } }
-  fail failure
+// Groups' names may be any size, so a sketch may too. Its signature is checked first, so that a log
+// that's named by mistake isn't read in whole.
+fn open(name: Str, path: Path) -> io.Reader {
+  var input = io.reader(path)
+  _ = input.fill(saving.max_signature_size)
+  if not saving.has_signature(input.buffered()) { fail Error { name, problem: :not_a_sketch } }
+  input
 }
 
 fn decode(name: Str, contents: [u8]) -> Tally {
@@ -83,7 +81,7 @@ pub fn SketchFile.save(self, fed: Tally) {
     return
   }
 
-  io.update_private(@path, max_bytes, contents => {
+  io.update_private(@path, contents => {
     if contents != @contents { fail Error { name: @name, problem: :changed } }
     saving.encode(fed)
   })

@@ -5,6 +5,7 @@ set -eu
 
 short=50000
 long=3000000
+by=''
 allowed_kb=2048  # That's less than a byte for each key of the long log.
 
 fail() {
@@ -23,7 +24,8 @@ repeat() {
 measure() {
   "$3" > log
   code=0
-  cat log | env time -q -f %M -o peak "$PROGRAM" -f 1 --format "$1" log - > out 2> err || code=$?
+  cat log | env time -q -f %M -o peak "$PROGRAM" -f 1 $by --format "$1" log - > out 2> err \
+    || code=$?
   count=$(sed -n 's/^count: //p' out)
   [ "$code" = "$2" ] && [ "$count" -gt $((keys * 9 / 10)) ] \
     || fail "$3 ($1) with $keys keys exited with $code, and printed: $(cat out err)"
@@ -59,6 +61,22 @@ expect_no_growth csv 0 joined_csv
 expect_no_growth csv 1 after_stray_quote
 expect_no_growth csv 1 many_stray_quotes
 
+# With groups, it's the same. The key is the group's value too, so a prefix makes nine groups.
+by='--by 1 --prefix 1'
+for format in words tsv; do expect_no_growth $format 0 $format; done
+for format in jsonl csv; do expect_no_growth $format 1 $format; done
+
+# Nor is a long name held once for each of its records, of which the long log has 180.
+long_names() {
+  repeat '' '&'
+  name=$(head -c 100000 /dev/zero | tr '\0' n)
+  for key in $(seq $((keys / short))); do for _ in 1 2 3; do echo "$key $name"; done; done
+}
+
+by='--by 2'
+expect_no_growth words 0 long_names
+by=''
+
 # Here it's the hole that grows, to 60 MB. The log that $after_hole prints stays short.
 hole() {
   head -c $((keys * 20)) /dev/zero
@@ -81,3 +99,11 @@ later_hole() {
 
 for around_hole in words tsv; do expect_no_growth $around_hole 0 later_hole; done
 for around_hole in jsonl csv; do expect_no_growth $around_hole 1 later_hole; done
+
+# A log that's named as a sketch by mistake isn't read in whole.
+for logs in "" /dev/null; do
+  seq $long > log
+  env time -q -f %M -o peak "$PROGRAM" -f 1 --resume log $logs 2> err || true
+  grep -q "isn't a sketch" err && [ "$(cat peak)" -le $((short_kb + allowed_kb)) ] \
+    || fail "a log that was named as a sketch took $(cat peak) KB, and gave: $(cat err)"
+done

@@ -43,7 +43,7 @@ cp sketch before
 cmp out again
 cmp before sketch
 
-# A log that's larger than any sketch is named as one by mistake.
+# A large log is named as a sketch by mistake.
 cat 0.log 1.log 2.log > large
 for logs in "" 0.log; do
   code=0

@@ -16,11 +16,25 @@ type Locked { tally: Tally }
   // The shared tally is never swapped for one that has seen less.
   claim every method { @tally.has_seen_all_of(old @tally) }
 
-fn Locked.feed(edit self, hash: u64, name: [u8]) fails TooManyGroups {
-  claim before Tally.feed(_, fed, group) { fed == hash and group == name }
-  claim if succeeds { @tally.covers(hash, name) }
+// The lock is held throughout, so each increment and its rise are one step, and the total and the
+// groups get the records in the same order.
+fn Locked.feed(edit self, records: [Record], names: [u8]) fails TooManyGroups {
+  // Each record is fed once, in order, and to its own group.
+  claim before Tally.feed(_, hash, name) {
+    records.get(Tally.feed.calls.size) is some(record)
+      and hash == record.hash
+      and name == record.name_in(names)
+  }
 
-  @tally.feed(hash, name)
+  claim if succeeds {
+    Tally.feed.calls.size == records.size and Tally.feed never failed
+  }
+
+  claim if succeeds {
+    every record in records { @tally.covers(record.hash, record.name_in(names)) }
+  }
+
+  for record in records { @tally.feed(record.hash, record.name_in(names)) }
 }
 
 fn Locked.snapshot(self) -> Tally { @tally }
@@ -36,9 +50,11 @@ const batch_name_bytes = 65_536
 data Batch { records: List<Record> = [], names: List<u8> = [] }
 data Record { hash: u64, name_start: Size, name_end: Size }
 
+fn Record.name_in(self, names: [u8]) -> [u8] { names[@name_start..@name_end] }
+
 fn Batch.add(edit self, hash: u64, name: [u8]) {
   name_start = @names.size
-  @names.extend(name)
+  if not name.is_empty() { @names.extend(name) }  // The test saves time without --by.
   @records.push(Record { hash, name_start, name_end: @names.size })
 }
 
@@ -53,15 +69,10 @@ fn Batch.clear(edit self) {
 
 fn feed_batch(batch: Batch) {
   proved require batch.records.size <= 2048  // README.md promises this limit.
-  claim if succeeds {
-    Shared.feed.calls.map(call => call.args.hash) == batch.records.map(record => record.hash)
-  }
+  claim Shared.feed.calls.size == 1
+  claim before Shared.feed(records, names) { records == batch.records and names == batch.names }
 
-  atomic Shared {
-    for record in batch.records {
-      Shared.feed(record.hash, batch.names[record.name_start..record.name_end])
-    }
-  }
+  Shared.feed(batch.records, batch.names)
 }
 
 // Reading and hashing happen without the lock.

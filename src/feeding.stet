@@ -34,7 +34,12 @@ fn Locked.feed(edit self, records: [Record], names: [u8]) fails TooManyGroups {
     every record in records { @tally.covers(record.hash, record.name_in(names)) }
   }
 
-  for record in records { @tally.feed(record.hash, record.name_in(names)) }
+  for index, record in records {
+    invariant @tally.has_seen_all_of(old @tally)
+    invariant every done in records[..index] { @tally.covers(done.hash, done.name_in(names)) }
+
+    @tally.feed(record.hash, record.name_in(names))
+  }
 }
 
 fn Locked.snapshot(self) -> Tally { @tally }
@@ -47,29 +52,41 @@ const batch_size = 2048
 const batch_name_bytes = 65_536
 
 // The records' names are kept end to end, which saves an allocation for each.
-data Batch { records: List<Record> = [], names: List<u8> = [] }
+type Batch { records: List<Record> = [], names: List<u8> = [] }
+  // However long a log is, its thread holds this much. README.md promises these limits.
+  claim @records.size <= 2048
+  claim if @records.last() is some(latest) {
+    latest.name_start < 65_536 and latest.name_end == @names.size
+  } else {
+    @names.is_empty()
+  }
+
 data Record { hash: u64, name_start: Size, name_end: Size }
 
 fn Record.name_in(self, names: [u8]) -> [u8] { names[@name_start..@name_end] }
 
+// Feeds the batch first if it's full.
 fn Batch.add(edit self, hash: u64, name: [u8]) {
+  claim if succeeds {
+    @records.last() is some(added) and added.hash == hash and added.name_in(@names) == name
+  }
+
+  claim if succeeds { Shared.feed never failed }
+
+  if @records.size >= batch_size or @names.size >= batch_name_bytes {
+    feed_batch(self)
+    @records.clear()
+    @names.clear()
+  }
+
   name_start = @names.size
   if not name.is_empty() { @names.extend(name) }  // The test saves time without --by.
   @records.push(Record { hash, name_start, name_end: @names.size })
 }
 
-fn Batch.is_full(self) -> Bool {
-  @records.size >= batch_size or @names.size >= batch_name_bytes
-}
-
-fn Batch.clear(edit self) {
-  @records.clear()
-  @names.clear()
-}
-
 fn feed_batch(batch: Batch) {
-  proved require batch.records.size <= 2048  // README.md promises this limit.
   claim Shared.feed.calls.size == 1
+  claim if succeeds { Shared.feed never failed }
   claim before Shared.feed(records, names) { records == batch.records and names == batch.names }
 
   Shared.feed(batch.records, batch.names)
@@ -77,6 +94,10 @@ fn feed_batch(batch: Batch) {
 
 // Reading and hashing happen without the lock.
 fn feed_log(input: Input, fields: Fields, secret: Secret, grouping: Grouping) -> Summary {
+  claim before sketch.hash_key(used, _) { used == secret }
+  claim before Grouping.name_for(used, _) { used == grouping }
+  claim if succeeds { feed_batch never failed }
+
   // It reads this log, and reports the lines that were skipped there.
   claim if succeeds {
     (any io.reader_or_stdin(path) returned _ { identical(path, input.path) })
@@ -85,14 +106,7 @@ fn feed_log(input: Input, fields: Fields, secret: Secret, grouping: Grouping) ->
 
   var batch = Batch {}
   summary = logs.each_key(io.reader_or_stdin(input.path), fields, (key, value) => {
-    // However long the log is, a thread holds less than a batch of its records.
-    invariant batch.records.size < batch_size and batch.names.size < batch_name_bytes
-
     batch.add(sketch.hash_key(secret, key), grouping.name_for(value))
-    if batch.is_full() {
-      feed_batch(batch)
-      batch.clear()
-    }
   }) catch logs.Unusable(reason) {
     fail UnusableInput { name: input.name, reason }
   }
@@ -104,8 +118,9 @@ fn feed_log(input: Input, fields: Fields, secret: Secret, grouping: Grouping) ->
 // Returns the tally with the keys of all these logs in it, and a summary of each log. Each thread
 // takes the next log when it finishes one.
 pub fn feed_logs(take start: Tally, inputs: [Input], fields: Fields) -> (Tally, List<Summary>) {
-  // Every thread hashes with the sketch's own secret, and no log's failure is passed over.
+  // Every thread uses the tally's own secret and prefix, and no log's failure is passed over.
   claim before sketch.hash_key(used, _) { used == start.total.secret }
+  claim before Grouping.name_for(used, _) { used == start.grouping }
   claim if succeeds { feed_log never failed and result.1.size == inputs.size }
   claim if succeeds {
     logs.each_key never failed and io.reader_or_stdin never failed

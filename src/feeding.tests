@@ -29,8 +29,13 @@ fn respond(request: Request) -> Response {
   match request {
     :feed(first, second) => {
       var batch = Batch {}
-      for target in [first, second] { batch.add(target.hash(), target.group.name) }
-      feed_batch(batch) catch _ { panic("there are few groups") }
+      {
+        for target in [first, second] { batch.add(target.hash(), target.group.name) }
+        feed_batch(batch)
+      } catch _ {
+        panic("there are few groups")
+      }
+
       :fed
     }
     :look => :saw(Shared.snapshot())

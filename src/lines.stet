@@ -16,6 +16,10 @@ pub inline fn skip_nuls(edit input: io.Reader) -> Bool {
 
 // Passes on each line, without its hole and without its LF or CR LF.
 pub fn for_each<E>(take input: io.Reader, handle: fn([u8]) fails E | io.Error) {
+  claim if succeeds {
+    (last io.Reader.fill returned buffered and buffered <= 0) and io.Reader.fill never failed
+  }
+
   while skip_nuls(edit input) {
     size = fill_line(edit input)
     handle(without_ending(input.buffered()[..size]))

@@ -96,7 +96,7 @@ pub fn each_key<E>(
 ) -> Summary {
   // It returns only if it read to the end of the input, and no read failed.
   claim if succeeds {
-    last io.Reader.fill returned 0 and io.Reader.fill never failed
+    (last io.Reader.fill returned buffered and buffered <= 0) and io.Reader.fill never failed
   }
 
   skip_hole(edit input)

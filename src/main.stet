@@ -182,6 +182,7 @@ fn run(options: Options) -> u8 {
   claim before feeding.feed_logs(start, _, _) {
     options.resume is not none
       or (start.total.estimate.count == 0.0
+        and start.groups.size == 0
         and (every register in start.total.registers { register == 0 })
         and any new_secret() returned secret { start.total.secret == secret })
   }

@@ -24,22 +24,30 @@ pub fn has_signature(start: [u8]) -> Bool {
 }
 
 pub fn encode(tally: Tally) -> List<u8> {
-  total = Saved {
+  if tally.grouping is :ungrouped { return framed(signature, bytes.encode(total_to_save(tally))) }
+  framed(grouped_signature, encode_with_groups(tally))
+}
+
+fn encode_with_groups(tally: Tally) -> List<u8> {
+  total = total_to_save(tally)
+  bytes.encode(SavedWithGroups { total, grouping: tally.grouping, groups: groups_to_save(tally) })
+}
+
+fn total_to_save(tally: Tally) -> Saved {
+  Saved {
     secret: tally.total.secret,
     precision: tally.total.precision,
     registers: tally.total.registers,
     estimate: tally.total.estimate,
   }
+}
 
-  if tally.grouping is :ungrouped { return framed(signature, bytes.encode(total)) }
-  groups = tally.groups.map((name, group) => SavedGroup {
+fn groups_to_save(tally: Tally) -> List<SavedGroup> {
+  tally.groups.map((name, group) => SavedGroup {
     name,
     registers: group.registers,
     estimate: group.estimate,
   })
-
-  parts = bytes.encode(SavedWithGroups { total, grouping: tally.grouping, groups })
-  framed(grouped_signature, parts)
 }
 
 fn framed(start: [u8], parts: [u8]) -> List<u8> {
@@ -57,10 +65,30 @@ pub fn decode(file: [u8]) -> Tally? {
     return Tally.new(try restore_sketch(try bytes.try_decode<Saved>(parts)), :ungrouped)
   }
 
-  saved = try bytes.try_decode<SavedWithGroups>(try checked.strip_prefix(grouped_signature))
+  decode_with_groups(try checked.strip_prefix(grouped_signature))
+}
+
+fn decode_with_groups(parts: [u8]) -> Tally? {
+  saved = try bytes.try_decode<SavedWithGroups>(parts)
   total = try restore_sketch(take saved.total)
   groups = try restore_groups(total.secret, total.precision, take saved.groups)
   Tally.restore(total, saved.grouping, groups)
+}
+
+spec fn are_saved_as(
+  groups: Map<List<u8>, Sketch>,
+  secret: Secret,
+  precision: Precision,
+  saved: [SavedGroup],
+) -> Bool {
+  groups.size == saved.size and every index, entry in groups.entry_list() {
+    entry.key == saved[index].name
+      and entry.value.secret == secret
+      and entry.value.precision == precision
+      and entry.value.registers == saved[index].registers
+      and identical(entry.value.estimate, saved[index].estimate)
+      and is_finite_and_not_negative(entry.value.estimate)
+  }
 }
 
 fn restore_groups(
@@ -68,8 +96,22 @@ fn restore_groups(
   precision: Precision,
   take saved: List<SavedGroup>,
 ) -> Map<List<u8>, Sketch>? {
+  claim every original: Map<List<u8>, Sketch> {
+    if are_saved_as(original, secret, precision, old saved) {
+      result is some(restored) and identical(restored, original)
+    }
+  }
+
+  proof maps_go_by_entries()
+
   var groups = Map<List<u8>, Sketch>()
-  for group in take saved {
+  for index, group in take saved {
+    invariant every original: Map<List<u8>, Sketch> {
+      if are_saved_as(original, secret, precision, old saved) {
+        identical(groups.entry_list()[..], original.entry_list()[..index])
+      }
+    }
+
     SavedGroup { name, registers, estimate } = take group
     if groups.has(name) { return none }
     groups[name] = try restore_sketch(Saved { secret, precision, registers, estimate })
@@ -96,4 +138,27 @@ pub proof fn reads_back(tally: Tally) {
   require every _, group in tally.groups { is_finite_and_not_negative(group.estimate) }
 
   claim decode(encode(tally)) is some(loaded) and identical(loaded, tally)
+
+  maps_go_by_entries()
+  if tally.grouping is :ungrouped {
+    prove decode(encode(tally)) is some(loaded) and identical(loaded, tally)
+  } else {
+    groups_read_back(tally)
+    prove identical(decode(encode(tally)), decode_with_groups(encode_with_groups(tally)))
+  }
+}
+
+proof fn groups_read_back(tally: Tally) {
+  require is_finite_and_not_negative(tally.total.estimate)
+  require every _, group in tally.groups { is_finite_and_not_negative(group.estimate) }
+
+  claim decode_with_groups(encode_with_groups(tally)) is some(loaded) and identical(loaded, tally)
+
+  prove are_saved_as(tally.groups, tally.total.secret, tally.total.precision, groups_to_save(tally))
+  prove restore_sketch(total_to_save(tally)) is some(total) and identical(total, tally.total)
+  prove restore_groups(tally.total.secret, tally.total.precision, groups_to_save(tally))
+      is some(groups)
+    and identical(groups, tally.groups)
+  prove Tally.restore(tally.total, tally.grouping, tally.groups) is some(loaded)
+    and identical(loaded, tally)
 }

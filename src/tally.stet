@@ -74,8 +74,41 @@ pub spec fn Tally.has_seen_all_of(self, earlier: Tally) -> Bool {
     }
 }
 
+// The sketch that feeding this hash would leave.
+fn fed_with(take start: Sketch, hash: u64) -> Sketch {
+  var fed = start
+  fed.feed(hash)
+  fed
+}
+
 // Feeds a key's hash to the total and to its group. An ungrouped tally ignores the name.
 pub fn Tally.feed(edit self, hash: u64, name: [u8]) {
+  spec before = old self
+
+  // Only one group too many is refused, and that changes nothing.
+  claim fails
+    == (before.grouping is not :ungrouped
+      and not before.groups.has(name)
+      and (before.groups.size == 65_536
+        or before.groups.size * (1 << before.total.precision) == 1 << 28))
+  claim if fails { identical(self, before) }
+
+  // The total takes the key as it would with no groups, and so does the group, which starts empty.
+  claim if succeeds { identical(@total, fed_with(before.total, hash)) }
+  claim if succeeds and before.grouping is not :ungrouped {
+    @groups.get(name) is some(group) and match before.groups.get(name) {
+      some(was) => identical(group, fed_with(was, hash))
+      none => identical(group, fed_with(Sketch.new(@total.secret, @total.precision), hash))
+    }
+  }
+
+  claim every other: List<u8> {
+    other == name or identical(@groups.get(other), before.groups.get(other))
+  }
+
+  claim if succeeds { @covers(hash, name) }
+  claim if before.covers(hash, name) { succeeds and identical(self, before) }
+
   if @grouping is not :ungrouped {
     if edit @groups.get(name) is some(group) {
       group.feed(hash)
@@ -89,4 +122,27 @@ pub fn Tally.feed(edit self, hash: u64, name: [u8]) {
   }
 
   @total.feed(hash)
+}
+
+// A key that a group has seen changes nothing when it comes in that group again, whatever was fed
+// in between.
+pub fn repeat_changes_nothing(
+  take start: Tally,
+  hash: u64,
+  name: [u8],
+  between: [(u64, List<u8>)],
+) -> ProofOnly<Bool> {
+  claim if succeeds { result }
+
+  var fed = start
+  fed.feed(hash, name)
+  for (other_hash, other_name) in between {
+    invariant fed.covers(hash, name)
+
+    fed.feed(other_hash, other_name)
+  }
+
+  spec before = fed
+  fed.feed(hash, name) catch _ { return proof_only(false) }
+  proof_only(identical(fed, before))
 }

@@ -154,8 +154,6 @@ proof fn groups_read_back(tally: Tally) {
 
   claim decode_with_groups(encode_with_groups(tally)) is some(loaded) and identical(loaded, tally)
 
-  prove are_saved_as(tally.groups, tally.total.secret, tally.total.precision, groups_to_save(tally))
-  prove restore_sketch(total_to_save(tally)) is some(total) and identical(total, tally.total)
   prove restore_groups(tally.total.secret, tally.total.precision, groups_to_save(tally))
       is some(groups)
     and identical(groups, tally.groups)

@@ -1,7 +1,8 @@
 # Notes
 
 ## Open questions
-- **Should `--resume s --prefix 10`, with no log, need `--by`?** The owner said that `--prefix` needs `--by`, and that printing a saved report doesn't. It's refused for now, and works with both options or with neither.
+- **Is it all right that `--ignore-case` needs a new sketch?** A sketch that was saved without it refuses it. That sketch has only the hash of `Ann` as it was typed, so `Ann` would count again as `ann`, which rule 1 forbids. A nightly run has to start over with `--save`, on the old logs too if they're to be counted.
+- **Should resuming a sketch that ignores case need `--ignore-case` again?** For now the sketch carries it on, as it does its precision and prefix.
 
 ## Rules that must always hold
 1. A key that has been seen before never changes the count, whichever file, thread or run it comes from, and whether logs are joined, rotated or given apart. A key that a group has seen changes nothing when it comes in that group again.
@@ -14,10 +15,14 @@
 8. Memory grows with the groups, and never with the number of records.
 9. A refused input leaves a saved sketch as it was.
 10. A group's count and error are exactly what its records alone would give, with the same secret and order. The total is exactly what it would be without `--by`.
+11. With `--ignore-case`, keys that differ only in the case of A to Z count as one, in the total and in each group. No others are merged by it.
+12. `--ignore-case` never changes a group's name, or which records are skipped.
 
 ## Other rules
 - It's the rank that's capped at the width, so with `w` remaining bits a rank is at most `w`.
-- Keys are compared byte for byte, with no trimming or change of case. CSV quotes and JSON escapes are undone first, and a CR LF inside a CSV cell is read as LF.
+- Keys are compared byte for byte, with no trimming, and unless the sketch ignores case, no change of case. CSV quotes and JSON escapes are undone first, and a CR LF inside a CSV cell is read as LF.
+- `--ignore-case` takes A to Z for a to z in every key, so `true` and `"TRUE"` are one JSON key, as are `1E3` and `1e3`. The names of fields, and those of a repeated CSV header, still have to match exactly.
+- Whether a sketch ignores case is fixed when it's made, even if it's empty. One that does carries on doing so, with or without the option. One that doesn't refuses `--ignore-case`, even with no log.
 - A line ends with LF or CR LF, and a last line with no ending is a record too. A log that's all one line and has a CR in it is refused, since its lines must end with CR alone. In a longer log, such a CR is a blank in `words`, and part of a key in `tsv`.
 - A byte-order mark at the start of any line is dropped, so that logs can be joined. In CSV that's at the start of any row, and a mark inside a quoted cell is kept.
 - A hole is a run of NULs at the very start of an input, as rotation can leave. The input is read, or refused, as if it weren't there. One to three NULs before other bytes aren't a hole.
@@ -38,8 +43,8 @@
 - The sketch is saved before the count is printed. Repeating a run is always safe.
 
 ### Groups
-- A group's value is read and compared as a key is. A record with a key and no such value is in the group with the empty name, with no warning. A keyless or malformed record makes no group.
-- `--prefix N` keeps a value's first N characters, each a code point or a byte that isn't part of valid UTF-8. It needs `--by`, and never cuts a key. A name has no size limit.
+- A group's value is read and compared as a key is, except that its case always matters. A record with a key and no such value is in the group with the empty name, with no warning. A keyless or malformed record makes no group.
+- `--prefix N` keeps a value's first N characters, each a code point or a byte that isn't part of valid UTF-8. It always needs `--by`, even with no log, and never cuts a key. A name has no size limit.
 - Groups are reported in the order of their names' bytes, before escaping. A backslash is written `\\`. Each byte of a control character (U+0000 to U+001F, U+007F to U+009F), and each byte that isn't part of valid UTF-8, is written `\x` and two lowercase hex digits.
 - A sketch at precision N holds at most 2^(28 − N) groups, and never more than 65,536, counting saved groups and the empty name. One more fails the run, and nothing is saved.
 - Whether a sketch is grouped, and its prefix, are fixed when it's made, even if it has no groups yet. Adding logs to a grouped one needs `--by`. An ungrouped one refuses `--by`, even with no log.

@@ -114,6 +114,7 @@ test "a refused start is noticed even if a pipe delivers it a byte at a time"
     (Packer.bzip2_fast.start(), Unusable.compressed),
     (concat(["uniques sketch\n"]), Unusable.sketch),
     (concat(["uniques sketch with groups\n"]), Unusable.sketch),
+    (concat(["uniques sketch ignoring case\n"]), Unusable.sketch),
   )
 
   for at, byte in start { Stdin.after(1s * (at + 1), [byte]) }

@@ -15,7 +15,8 @@ test "groups follow the total, in the order of their bytes before escaping" {
   names: List<List<u8>> = [[0xff], ['a', ' '], ['b'], ['a', '\t'], [], ['B'], [0xc3, 0xa9], ['a']]
   var groups = Map<List<u8>, Sketch>()
   for index, name in names { groups[name] = sketch_with(F64(index) + 0.6, 152.0) }
-  tally = Tally.restore(sketch_with(9.0, 4.0), :by_value, groups) else panic("these parts fit")
+  tally =
+    Tally.restore(sketch_with(9.0, 4.0), :by_value, :exact, groups) else panic("these parts fit")
   expect of(tally) == """
     count: 9
     standard error: 2.0

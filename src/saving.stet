@@ -1,13 +1,19 @@
 // The format of a saved sketch: a signature, the sketch's parts, and a checksum of both.
 import bytes { Bytes }
 import crc
+import ./key_case { KeyCase }
 import ./sketch { Estimate, Secret, Sketch }
 import ./slot { Precision }
 import ./tally { Grouping, Tally }
 
 pub const signature = "uniques sketch\n"
 const grouped_signature = "uniques sketch with groups\n"
-pub const max_signature_size = grouped_signature.size
+
+// A sketch that ignores case is laid out as one with groups, even if it's ungrouped. Older versions
+// don't know this signature, so they can't add keys to it as they were typed.
+const caseless_signature = "uniques sketch ignoring case\n"
+
+pub const max_signature_size = caseless_signature.size
 const checksum_size = 4
 
 data Saved { secret: Secret, precision: Precision, registers: List<u8>, estimate: Estimate }
@@ -20,10 +26,13 @@ Saved is Bytes { is_saved = true }
 SavedWithGroups is Bytes { is_saved = true }
 
 pub fn has_signature(start: [u8]) -> Bool {
-  start.starts_with(signature) or start.starts_with(grouped_signature)
+  start.starts_with(signature)
+    or start.starts_with(grouped_signature)
+    or start.starts_with(caseless_signature)
 }
 
 pub fn encode(tally: Tally) -> List<u8> {
+  if tally.key_case is :ignored { return framed(caseless_signature, encode_with_groups(tally)) }
   if tally.grouping is :ungrouped { return framed(signature, bytes.encode(total_to_save(tally))) }
   framed(grouped_signature, encode_with_groups(tally))
 }
@@ -65,14 +74,18 @@ pub fn decode(file: [u8]) -> Tally? {
     return Tally.new(try restore_sketch(try bytes.try_decode<Saved>(parts)), :ungrouped)
   }
 
-  decode_with_groups(try checked.strip_prefix(grouped_signature))
+  if checked.strip_prefix(caseless_signature) is some(parts) {
+    return decode_with_groups(parts, :ignored)
+  }
+
+  decode_with_groups(try checked.strip_prefix(grouped_signature), :exact)
 }
 
-fn decode_with_groups(parts: [u8]) -> Tally? {
+fn decode_with_groups(parts: [u8], key_case: KeyCase) -> Tally? {
   saved = try bytes.try_decode<SavedWithGroups>(parts)
   total = try restore_sketch(take saved.total)
   groups = try restore_groups(total.secret, total.precision, take saved.groups)
-  Tally.restore(total, saved.grouping, groups)
+  Tally.restore(total, saved.grouping, key_case, groups)
 }
 
 spec fn are_saved_as(
@@ -140,11 +153,14 @@ pub proof fn reads_back(tally: Tally) {
   claim decode(encode(tally)) is some(loaded) and identical(loaded, tally)
 
   maps_go_by_entries()
-  if tally.grouping is :ungrouped {
+  if tally.grouping is :ungrouped and tally.key_case is :exact {
     prove decode(encode(tally)) is some(loaded) and identical(loaded, tally)
   } else {
     groups_read_back(tally)
-    prove identical(decode(encode(tally)), decode_with_groups(encode_with_groups(tally)))
+    prove identical(
+      decode(encode(tally)),
+      decode_with_groups(encode_with_groups(tally), tally.key_case),
+    )
   }
 }
 
@@ -152,11 +168,12 @@ proof fn groups_read_back(tally: Tally) {
   require is_finite_and_not_negative(tally.total.estimate)
   require every _, group in tally.groups { is_finite_and_not_negative(group.estimate) }
 
-  claim decode_with_groups(encode_with_groups(tally)) is some(loaded) and identical(loaded, tally)
+  claim decode_with_groups(encode_with_groups(tally), tally.key_case) is some(loaded)
+    and identical(loaded, tally)
 
   prove restore_groups(tally.total.secret, tally.total.precision, groups_to_save(tally))
       is some(groups)
     and identical(groups, tally.groups)
-  prove Tally.restore(tally.total, tally.grouping, tally.groups) is some(loaded)
+  prove Tally.restore(tally.total, tally.grouping, tally.key_case, tally.groups) is some(loaded)
     and identical(loaded, tally)
 }

@@ -1,7 +1,7 @@
 const groupings: List<Grouping> = [:ungrouped, :by_value, :by_prefix(10)]
 
-fn fed_with(grouping: Grouping, records: [(u64, List<u8>)]) -> Tally {
-  var fed = Tally.new(Sketch.new([7; 16], 4), grouping)
+fn fed_with(grouping: Grouping, key_case: KeyCase, records: [(u64, List<u8>)]) -> Tally {
+  var fed = Tally.new(Sketch.new([7; 16], 4), grouping, key_case)
   for (hash, name) in records { fed.feed(hash, name) }
   fed
 }
@@ -11,13 +11,20 @@ test "a sketch that's saved halfway ends as one that wasn't" (
   rest: List<(u64, List<u8>)>,
 ) {
   grouping = each(groupings)
-  var resumed = decode(encode(fed_with(grouping, first))) else panic("a saved sketch has to load")
+  key_case = each(KeyCase.all)
+  var resumed =
+    decode(encode(fed_with(grouping, key_case, first))) else panic("a saved sketch has to load")
   for (hash, name) in rest { resumed.feed(hash, name) }
-  expect resumed == fed_with(grouping, first + rest)
+  expect resumed == fed_with(grouping, key_case, first + rest)
+}
+
+test "every kind of sketch is known by its first bytes" {
+  file = encode(fed_with(each(groupings), each(KeyCase.all), []))
+  expect has_signature(file[..max_signature_size])
 }
 
 test "a file that's cut short or has any bit flipped is refused" {
-  file = encode(fed_with(each(groupings), [(1, ['a']), (1 << 63, [])]))
+  file = encode(fed_with(each(groupings), each(KeyCase.all), [(1, ['a']), (1 << 63, [])]))
   for at in 0..file.size {
     expect decode(file[..at]) is none
     for bit in 0..8 {

@@ -1,6 +1,7 @@
 // All that's been counted: a sketch of every key, and with --by, one more for each group.
 must only panic explicitly
 
+import ./key_case { KeyCase }
 import ./sketch { Sketch }
 import ./slot { Precision }
 
@@ -28,6 +29,7 @@ pub fn max_groups(precision: Precision) -> Int { min(1 << (28 - precision), 65_5
 pub type Tally {
   pub readonly total: Sketch,
   pub readonly grouping: Grouping,
+  pub readonly key_case: KeyCase,
   pub readonly groups: Map<List<u8>, Sketch>,
 }
   claim @grouping is not :ungrouped or @groups.size == 0
@@ -40,14 +42,15 @@ pub type Tally {
 
   claim every method { @has_seen_all_of(old self) }
 
-pub fn Tally.new(take total: Sketch, grouping: Grouping) -> Tally {
-  Tally { total, grouping, groups: Map() }
+pub fn Tally.new(take total: Sketch, grouping: Grouping, key_case: KeyCase = :exact) -> Tally {
+  Tally { total, grouping, key_case, groups: Map() }
 }
 
 // Puts a tally back together from its parts. Returns none if they don't belong together.
 pub fn Tally.restore(
   take total: Sketch,
   grouping: Grouping,
+  key_case: KeyCase,
   take groups: Map<List<u8>, Sketch>,
 ) -> Tally? {
   limit = if grouping is :ungrouped { 0 } else { max_groups(total.precision) }
@@ -56,7 +59,7 @@ pub fn Tally.restore(
     return none
   }
 
-  Tally { total, grouping, groups }
+  Tally { total, grouping, key_case, groups }
 }
 
 // Whether feeding this record would change nothing.
@@ -68,6 +71,7 @@ pub spec fn Tally.covers(self, hash: u64, name: [u8]) -> Bool {
 // Whether every record that the earlier tally would pass over is passed over by this one too.
 pub spec fn Tally.has_seen_all_of(self, earlier: Tally) -> Bool {
   @grouping == earlier.grouping
+    and @key_case == earlier.key_case
     and @total.has_seen_all_of(earlier.total)
     and every name, was in earlier.groups {
       @groups.get(name) is some(group) and group.has_seen_all_of(was)

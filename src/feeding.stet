@@ -1,6 +1,7 @@
 // Has several threads read logs and feed their records into one tally.
 import cores
 import io
+import ./key_case { KeyCase }
 import ./logs { Fields, Summary }
 import ./sketch { Secret }
 import ./tally { Grouping, Tally, TooManyGroups }
@@ -93,7 +94,13 @@ fn feed_batch(batch: Batch) {
 }
 
 // Reading and hashing happen without the lock.
-fn feed_log(input: Input, fields: Fields, secret: Secret, grouping: Grouping) -> Summary {
+fn feed_log(
+  input: Input,
+  fields: Fields,
+  secret: Secret,
+  key_case: KeyCase,
+  grouping: Grouping,
+) -> Summary {
   claim before sketch.hash_key(used, _) { used == secret }
   claim before Grouping.name_for(used, _) { used == grouping }
   claim if succeeds { feed_batch never failed }
@@ -106,7 +113,7 @@ fn feed_log(input: Input, fields: Fields, secret: Secret, grouping: Grouping) ->
 
   var batch = Batch {}
   summary = logs.each_key(io.reader_or_stdin(input.path), fields, (key, value) => {
-    batch.add(sketch.hash_key(secret, key), grouping.name_for(value))
+    batch.add(key_case.hash(secret, key), grouping.name_for(value))
   }) catch logs.Unusable(reason) {
     fail UnusableInput { name: input.name, reason }
   }
@@ -146,9 +153,10 @@ pub fn feed_logs(take start: Tally, inputs: [Input], fields: Fields) -> (Tally, 
   }
 
   secret = start.total.secret
+  key_case = start.key_case
   grouping = start.grouping
   with Shared = Locked { tally: start } {
-    summaries = cores.map(inputs, input => feed_log(input, fields, secret, grouping))
+    summaries = cores.map(inputs, input => feed_log(input, fields, secret, key_case, grouping))
     (Shared.snapshot(), summaries)
   }
 }

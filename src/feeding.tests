@@ -112,7 +112,7 @@ test "full batches are fed before their log ends" with Stdin = FakeStdin.new([])
   Stdin.after(1h, "0\n")
   with Shared = Locked { tally: empty(12) } {
     (_, meanwhile) = tasks.all(
-      () => feed_log(Input { name: "-", path: none }, :word(1, none), secret, :ungrouped),
+      () => feed_log(Input { name: "-", path: none }, :word(1, none), secret, :exact, :ungrouped),
       () => {
         _ = tasks.sleep(1m)
         Shared.snapshot()
@@ -184,5 +184,53 @@ test "threads that make the same groups at once lose no key, and repeating them 
     expect fed.total.registers == expected.total.registers and fed.groups.size == 4
     for name, group in expected.groups { expect fed.groups[name].registers == group.registers }
     expect feed_logs(fed, inputs, :word(1, 2)).0 == fed
+  })
+}
+
+// The letters at each end of the alphabet, and bytes that a slip could take for letters.
+table Piece     | typed: Str | lowered: Str {
+  capital_a     | "A"        | "a"
+  small_a       | "a"        | "a"
+  capital_z     | "Z"        | "z"
+  small_z       | "z"        | "z"
+  before_a      | "@"        | "@"
+  after_z       | "["        | "["
+  capital_acute | "É"        | "É"
+  small_acute   | "é"        | "é"
+}
+
+data Visit { key: List<Piece>, page: Piece }
+
+fn save_visits(name: Str, visits: [Visit], spelling: fn(Piece) -> Text) -> Input {
+  lines = visits.map(visit => "{visit.page.typed}\t{visit.key.map(spelling).join("")}\n")
+  io.save("./{name}", lines.join(""))
+  Input { name, path: "./{name}" }
+}
+
+fn empty_ignoring_case(precision: slot.Precision) -> Tally {
+  Tally.new(Sketch.new(secret, precision), :by_value, :ignored)
+}
+
+test "ignoring case gives what lowering just the keys would, and skips the same lines" (
+  visits: List<Visit>,
+) {
+  typed = save_visits("typed", visits, piece => piece.typed)
+  lowered = save_visits("lowered", visits, piece => piece.lowered)
+  (fed, skipped) = feed_logs(empty_ignoring_case(6), [typed], :between_tabs(2, 1))
+  (expected, _) = feed_logs(empty(6, :by_value), [lowered], :between_tabs(2, 1))
+  expect fed.total == expected.total and fed.groups == expected.groups
+  expect skipped == feed_logs(empty(6, :by_value), [typed], :between_tabs(2, 1)).1
+}
+
+test "threads that each have their own spelling of a key count it once" {
+  inputs = ["Ann", "ann", "ANN"].map(key => {
+    io.save("./{key}", "{key} /Home\n{key} /home\n")
+    Input { name: key, path: "./{key}" }
+  })
+
+  simulate(only: [], () => {
+    (fed, _) = feed_logs(empty_ignoring_case(12), inputs, :word(1, 2))
+    expect fed.total.estimate.count == 1.0
+    expect fed.groups.size == 2 and fed.groups.all((_, group) => group == fed.total)
   })
 }

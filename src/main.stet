@@ -17,6 +17,7 @@ claim never uses files except [files.read, SketchFile.save, sketch_file.peek]
 data Options {
   files: List<cli.FileOrDash>,
   field: Text?,             // the key's column number from 1, or its name in csv and jsonl
+  ignore_case: Bool,        // count keys as one if they differ only in the case of A to Z
   by: Text?,                // count each value of this second field too, as a group
   prefix: Prefix?,          // name each group by the first N characters of that value
   format: Format = :words,  // how a record is divided into fields
@@ -94,6 +95,12 @@ fn check_resumable(saved: Tally, options: Options) {
     fail Refusal { message: "the sketch's precision is {precision}, and can't be changed" }
   }
 
+  if options.ignore_case and saved.key_case is :exact {
+    fail Refusal {
+      message: "the sketch was saved without --ignore-case, so leave that out or start a new one",
+    }
+  }
+
   if saved.grouping is :ungrouped and options.by is not none {
     fail Refusal { message: "the sketch was saved without groups, so leave out --by" }
   }
@@ -143,7 +150,7 @@ fn open_sketch(options: Options) -> (Tally, SketchFile?) {
   }
 
   total = Sketch.new(new_secret(), options.precision else default_precision)
-  fresh = Tally.new(total, options.grouping())
+  fresh = Tally.new(total, options.grouping(), if options.ignore_case { :ignored } else { :exact })
   named = options.save else return (fresh, none)
   (fresh, sketch_file.prepare_new(named.text(), named.path()))
 }

@@ -235,6 +235,7 @@ test "a wrong command line is refused" with scenarios {
     ("-f 2 --prefix 3 monday", "--prefix needs --by"),
     ("--resume s --prefix 3", "--prefix needs --by"),
     ("-f 2 --by 1 --prefix 0 monday", "--prefix"),
+    ("-f 2 --ignore-case=yes monday", "--ignore-case"),
     ("-f 2 -p 3 monday", "4 to 24"),
     ("-f 2 -p 25 monday", "4 to 24"),
     ("-f 2 -j 0 monday", "--threads"),
@@ -603,5 +604,100 @@ test "a prefix can't be changed, or given to a sketch that has none" with scenar
     expect run_command("-f 2 --by 1 --prefix 2 --resume whole {logs}")
       == refused("the sketch was saved without a prefix, so leave out --prefix")
     expect ["cut", "whole"].map(name => read_file_bytes(name)) == before
+  })
+}
+
+test "spellings of a key count as one with --ignore-case, and apart without it" with scenarios {
+  with_tool(() => {
+    write_file("a.log", "GET Ann@Example.com\nGET bob@example.com\n")
+    write_file("b.log", "GET ann@example.com\nGET ANN@EXAMPLE.COM\n")
+    expect run_command("-f 2 -p 24 --ignore-case a.log b.log") == counted(2)
+    expect run_command("-f 2 -p 24 a.log b.log") == counted(4)
+  })
+}
+
+// U+212A is the Kelvin sign, which Unicode lowers to k.
+test "only the case of A to Z is ignored" with scenarios {
+  keys = "@,`,[,\{,A,a,Z,z,É,é,K,k,\u{212a},CAFé AU LAIT,café au lait"
+  input = keys.split(',').map(key => "{key}\tx\n").join("")
+  with_tool(
+    () => expect run_command("-f 1 -p 24 --format tsv --ignore-case -", input) == counted(11)
+  )
+}
+
+test "case is ignored in a JSON key once it's unescaped, but not in its field's name"
+    with scenarios {
+  lines = [
+    `{"id":"\u0041nn"}`,
+    `{"id":"ann"}`,
+    `{"id":true}`,
+    `{"id":"TRUE"}`,
+    `{"id":1E3}`,
+    `{"id":1e3}`,
+    `{"ID":"cy"}`,
+  ]
+
+  with_tool(() => {
+    expect run_command("-f id -p 24 --format jsonl --ignore-case -", input: lines.join("\n"))
+      == counted(3, "uniques: -: skipped 1 keyless line, starting at line 7\n")
+  })
+}
+
+test "a CSV header's names and a group's name keep their case" with scenarios {
+  with_tool(() => {
+    write_file(
+      "a.csv",
+      "id,page\n\"ANN\",/Home\nAnn,/Home\nann,/home\nID,PAGE\npage,id\n/home,Bob\n",
+    )
+    expect run_command("-f id --by page -p 20 --format csv --ignore-case a.csv")
+      == grouped(3, ["/Home\t1", "/home\t2", "PAGE\t1"])
+    expect run_command("-f ID --format csv --ignore-case a.csv")
+      == refused("a.csv: its header doesn't have that field")
+  })
+}
+
+test "a group's name keeps its case even when it's cut from the key" with scenarios {
+  input = "Ann\nAnN\nann\nANDY\nanna\n"
+  with_tool(() => {
+    expect run_command("-f 1 --by 1 --prefix 2 -p 20 --ignore-case -", input)
+      == grouped(3, ["AN\t1", "An\t1", "an\t2"])
+  })
+}
+
+test "a resumed sketch goes on ignoring case, whether or not the option is repeated"
+    with scenarios {
+  option = each("--ignore-case", "")
+  by = each("", "--by 1")
+  (two, three) = if by == "" {
+    (counted(2), counted(3))
+  } else {
+    (grouped(2, ["GET\t2"]), grouped(3, ["GET\t3"]))
+  }
+
+  with_tool(() => {
+    write_file("a.log", "GET Ann@Example.com\nGET bob@example.com\n")
+    write_file("c.log", "GET ANN@example.com\nGET Bob@example.com\nGET Cy@example.com\n")
+    expect run_command("-f 2 {by} -p 20 --ignore-case --save s a.log") == two
+    expect run_command("-f 2 {by} {option} --resume s c.log") == three
+    expect run_command("{option} --resume s") == three
+
+    saved = read_file_bytes("s")
+    expect run_command("-f 2 {by} {option} --resume s a.log c.log") == three
+    expect read_file_bytes("s") == saved
+  })
+}
+
+// It has only the hash of Ann as it was typed, so Ann would count again as ann.
+test "a sketch that was saved without --ignore-case refuses it, even if it's empty" with scenarios {
+  first = each("typed", "empty")
+  logs = each("typed", "")
+  by = each("", "--by 1")
+  with_tool(() => {
+    write_file("typed", "GET Ann\n")
+    expect run_command("-f 2 {by} --save s {first}").exit_code == 0
+    saved = read_file_bytes("s")
+    expect run_command("-f 2 {by} --ignore-case --resume s {logs}")
+      == refused("the sketch was saved without --ignore-case, so leave that out or start a new one")
+    expect read_file_bytes("s") == saved
   })
 }

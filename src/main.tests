@@ -701,3 +701,18 @@ test "a sketch that was saved without --ignore-case refuses it, even if it's emp
     expect read_file_bytes("s") == saved
   })
 }
+
+// The first version with --ignore-case saved this for the keys User1 to User40, at precision 4.
+const caseless_in_hex = "756e697175657320736b657463682069676e6f72696e6720636173650a"
+  + "83af5d06642d96c05e3e60846d0fe09647bca3d25070f1dc689c6d25f85bc69943e2348ff604826ebd"
+  + "45e4e23319acb716734040e20db5bc5b061042405002070203010302010201010902020301a2a3a151"
+
+test "the first sketches that ignored case still know their keys, in any spelling" with scenarios {
+  input = List.filled_by(40, index => "uSER{index + 1}\n").join("")
+  with_tool(() => {
+    write_file("s", codec.from_hex(caseless_in_hex) else panic("it's hex"))
+    expect run_command("-f 1 --ignore-case --resume s -", input)
+      == CommandResult { stdout: "count: 36\nstandard error: 5.7\n" }
+    expect read_file_bytes("s") == codec.from_hex(caseless_in_hex)
+  })
+}

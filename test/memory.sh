@@ -5,7 +5,7 @@ set -eu
 
 short=50000
 long=3000000
-by=''
+options=''
 allowed_kb=2048  # That's less than a byte for each key of the long log.
 
 fail() {
@@ -24,7 +24,7 @@ repeat() {
 measure() {
   "$3" > log
   code=0
-  cat log | env time -q -f %M -o peak "$PROGRAM" -f 1 $by --format "$1" log - > out 2> err \
+  cat log | env time -q -f %M -o peak "$PROGRAM" -f 1 $options --format "$1" log - > out 2> err \
     || code=$?
   count=$(sed -n 's/^count: //p' out)
   [ "$code" = "$2" ] && [ "$count" -gt $((keys * 9 / 10)) ] \
@@ -62,7 +62,7 @@ expect_no_growth csv 1 after_stray_quote
 expect_no_growth csv 1 many_stray_quotes
 
 # With groups, it's the same. The key is the group's value too, so a prefix makes nine groups.
-by='--by 1 --prefix 1'
+options='--by 1 --prefix 1'
 for format in words tsv; do expect_no_growth $format 0 $format; done
 for format in jsonl csv; do expect_no_growth $format 1 $format; done
 
@@ -73,9 +73,15 @@ long_names() {
   for key in $(seq $((keys / short))); do for _ in 1 2 3; do echo "$key $name"; done; done
 }
 
-by='--by 2'
+options='--by 2'
 expect_no_growth words 0 long_names
-by=''
+
+# Nor is a key kept once it's been lowered.
+capitals() { repeat '' 'User&'; }
+
+options='--ignore-case'
+expect_no_growth words 0 capitals
+options=''
 
 # Here it's the hole that grows, to 60 MB. The log that $after_hole prints stays short.
 hole() {

@@ -43,6 +43,20 @@ cp sketch before
 cmp out again
 cmp before sketch
 
+# A month has 396,989 customers, and 580,368 spellings of them. A third spelling changes nothing.
+seq 396989 | sed 's/.*/GET user&@example.com/' > lower
+seq 183379 | sed 's/.*/GET User&@Example.com/' > mixed
+tr a-z A-Z < lower > upper
+"$PROGRAM" -f 2 lower mixed > out
+expect_near 580368 0.007
+"$PROGRAM" -f 2 --ignore-case --save caseless lower mixed > out
+expect_near 396989 0.007
+expect_private caseless
+cp caseless before
+"$PROGRAM" -f 2 --ignore-case --resume caseless upper mixed > again
+cmp out again
+cmp before caseless
+
 # A large log is named as a sketch by mistake.
 cat 0.log 1.log 2.log > large
 for logs in "" 0.log; do
@@ -51,9 +65,9 @@ for logs in "" 0.log; do
   [ "$code" = 2 ] && grep -q "isn't a sketch" err || fail "a log was taken for a sketch: $(cat err)"
 done
 
-# Records have no size limit. These two keys are 8 MB each, and differ only in their last byte.
+# Records have no size limit. These three keys are 8 MB each, and differ only in their last byte.
 long_keys() {
-  for last in a b a; do
+  for last in a b a B; do
     printf %s "$1"
     head -c 8000000 /dev/zero | tr '\0' k
     printf '%s\n' "$last$2"
@@ -66,5 +80,7 @@ long_keys '' '' > long.tsv
 long_keys '{"1":"' '"}' > long.jsonl
 for format in words tsv csv jsonl; do
   "$PROGRAM" -f 1 -p 24 --format $format long.$format > out
-  grep -qx "count: 2" out || fail "two long keys in $format gave: $(cat out)"
+  grep -qx "count: 3" out || fail "three long keys in $format gave: $(cat out)"
+  "$PROGRAM" -f 1 -p 24 --format $format --ignore-case long.$format > out
+  grep -qx "count: 2" out || fail "ignoring their case in $format gave: $(cat out)"
 done

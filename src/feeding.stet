@@ -102,6 +102,7 @@ fn feed_log(
   grouping: Grouping,
 ) -> Summary {
   claim before sketch.hash_key(used, _) { used == secret }
+  claim before KeyCase.hash(used, _, _) { used == key_case }
   claim before Grouping.name_for(used, _) { used == grouping }
   claim if succeeds { feed_batch never failed }
 
@@ -125,8 +126,9 @@ fn feed_log(
 // Returns the tally with the keys of all these logs in it, and a summary of each log. Each thread
 // takes the next log when it finishes one.
 pub fn feed_logs(take start: Tally, inputs: [Input], fields: Fields) -> (Tally, List<Summary>) {
-  // Every thread uses the tally's own secret and prefix, and no log's failure is passed over.
+  // Every thread uses the tally's own secret, case and prefix, and no log's failure is passed over.
   claim before sketch.hash_key(used, _) { used == start.total.secret }
+  claim before KeyCase.hash(used, _, _) { used == start.key_case }
   claim before Grouping.name_for(used, _) { used == start.grouping }
   claim if succeeds { feed_log never failed and result.1.size == inputs.size }
   claim if succeeds {
@@ -136,7 +138,7 @@ pub fn feed_logs(take start: Tally, inputs: [Input], fields: Fields) -> (Tally, 
   // Each log is read, and has its own summary. The tally is taken only after that.
   claim if succeeds {
     every index, input in inputs {
-      any feed_log(fed, used, _, _) returned summary {
+      any feed_log(fed, used, _, _, _) returned summary {
         identical(fed, input) and used == fields and result.1[index] == summary
       }
     }
@@ -144,7 +146,7 @@ pub fn feed_logs(take start: Tally, inputs: [Input], fields: Fields) -> (Tally, 
 
   claim before Locked.snapshot(_) {
     every input in inputs {
-      any feed_log(fed, _, _, _) returned _ { identical(fed, input) }
+      any feed_log(fed, _, _, _, _) returned _ { identical(fed, input) }
     }
   }
 

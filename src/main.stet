@@ -194,6 +194,15 @@ fn run(options: Options) -> u8 {
         and any new_secret() returned secret { start.total.secret == secret })
   }
 
+  // --ignore-case is never passed over, and only it makes a new sketch ignore case.
+  claim before feeding.feed_logs(start, _, _) {
+    if options.ignore_case {
+      start.key_case is :ignored
+    } else {
+      start.key_case is :exact or options.resume is not none
+    }
+  }
+
   // Only the fed sketch is saved. If that was asked for, it's done before the count is printed,
   // whether or not a line was malformed.
   claim before SketchFile.save(_, saved) {

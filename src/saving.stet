@@ -157,11 +157,22 @@ pub proof fn reads_back(tally: Tally) {
     prove decode(encode(tally)) is some(loaded) and identical(loaded, tally)
   } else {
     groups_read_back(tally)
+    signatures_are_told_apart(encode_with_groups(tally))
     prove identical(
       decode(encode(tally)),
       decode_with_groups(encode_with_groups(tally), tally.key_case),
     )
   }
+}
+
+proof fn signatures_are_told_apart(parts: [u8]) {
+  claim concat([grouped_signature, parts]).strip_prefix(signature) is none
+  claim concat([caseless_signature, parts]).strip_prefix(signature) is none
+  claim concat([grouped_signature, parts]).strip_prefix(caseless_signature) is none
+  claim concat([grouped_signature, parts]).strip_prefix(grouped_signature) == parts
+  claim concat([caseless_signature, parts]).strip_prefix(caseless_signature) == parts
+
+  prove concat([grouped_signature, parts])[signature.size] != caseless_signature[signature.size]
 }
 
 proof fn groups_read_back(tally: Tally) {

@@ -39,3 +39,34 @@ README.md or NOTES.md already gives each of these, apart from the last two. All 
 
 ### What's called proved
 On a copy, every claim was still proved after two slips: threads hashed keys of over three bytes without regard to `--ignore-case`, and the report printed the variance as the standard error. README.md called the first proved, and seemed to cover the second, so it's corrected.
+
+## 2027-01-07, a second look, at 1c6c228
+One more bug was found. The one above hasn't been fixed.
+
+### Bug: one stray quote in CSV can still lose every row after it
+It takes a later, valid cell that begins with a line break, as typed comments and scraped text can. These are 50,000 good rows, and one in 100 has a note that begins and ends with a line break:
+
+    rows() { seq 50000 | awk '{ print "user" $1 "," ($1 % 100 ? "ok" : "\"\nthanks\n\"") }'; }
+    { echo id,note; echo 'ann,"red shoes'; rows; } | uniques --format csv -f id -p 24 --save s -
+
+- **The right answer** is a count near 50,000, with one malformed line, at line 2. README.md says that "a stray quote costs only its own line". Its limits allow hidden rows only between two stray quotes, and here there's one. Without line 2, the program counts 50,004.
+- **The program** printed `count: 1`, and saved the sketch. It exited with 1, and said `skipped 50,900 malformed lines, starting at line 103`, which is 101 lines past the bad one.
+- **The warning can hide the loss.** `id,note⏎ann,"red shoes⏎bob,ok⏎cy,"⏎thanks"⏎` counts only `ann`, and not `bob` or `cy`. With 5,000 rows in place of bob's, the count is still 1, and the warning is just `skipped 1 malformed line, starting at line 5004`.
+- **It can add a false key.** `id,note⏎ann,"red shoes⏎bob,ok⏎cy,"⏎thanks, bye⏎"⏎` counts `ann` and `thanks`, as `--by id` shows. Cy's cell isn't broken.
+- **NOTES.md's rule for invalid quoting gives these answers,** so it and README.md disagree. The rule comes from the ticket at 455a78b, whose aim was to stop this very fault: "One stray quote loses the rows after it".
+
+### For the owner to decide
+All were seen, and in each the program exits with 0 and doesn't warn. README.md and NOTES.md don't spell any of them out.
+- **A log that's renamed while it waits its turn is missed.** With 20,000,000 keys in each, `-j 1 app.log.1 app.log` counted 19,992,916 of 40,000,000, when both were moved up by one during the run and a new `app.log` was made. Any log can be waiting if there are more logs than threads.
+- **The rotation that leaves a hole can also split a key,** if the logger buffers its output. One customer, logged through C's `fputs`, counted 3 over the two logs: `cust`, `omer000000001` and the whole key. Joined, they counted 2. Such a hole is then in the middle of a line, and one of 1 GB took 980 MB of memory.
+- **A JSON path can't lead to an inner name that has a dot.** With `{"id":1,"attributes":{"http.route":"/a"}}`, `--by attributes.http.route` puts the record in the group with the empty name. As a `--field`, such a path does give a warning.
+- **Of a repeated option, only the last is used.** `--resume a --resume b` prints b's count, which could be taken for that of both. `--by a --by b` groups by b alone.
+- **Resuming as root takes the sketch from its owner.** It ends up as root's, with mode 600, so that owner's next run couldn't read it.
+
+### What else was tried
+- Each group's count and error over 1,000 runs at each of precisions 4 and 8, with overlapping logs, `--ignore-case` and a resume. The means were right, and the errors matched the spread.
+- 120 runs of the release build, with SIGKILL at random moments of a resume or a save of 84 MB. Each left the old sketch or the new one, and the next run cleared the hidden file. Also a limit on file size, a limit of 64 open files, and sketches with 255-byte names.
+- A sketch of 2.2 GB, which was saved and resumed with the same report.
+- Standard input as a socket, a terminal, a pipe that doesn't block, and a file that's partly read or is cut short during the run. Pipes in and out that stall for 130 s, and 180 signals to a whole pipeline, none of which left a sketch.
+- CRs, form feeds and Unicode spaces in the formats, empty CSV names, JSON names that are escaped or repeated, and options that are empty or as large as an integer can be.
+- A JSON object of 3,000,000 members, a 1 GB line through a pipe, 5,000,000 CSV headers, 20,000,000 holes, and millions of short records after a huge one. None took over 2 s.

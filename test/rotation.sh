@@ -1,0 +1,58 @@
+#!/bin/sh
+# Rotates real logs under the built program, $PROGRAM.
+set -eu
+
+fail() {
+  echo "$1"
+  exit 1
+}
+
+run=''
+trap '[ -z "$run" ] || kill -KILL $run' EXIT
+
+finish() {
+  code=0
+  wait $run || code=$?
+  run=''
+}
+
+# Stops the run once it has read 1 MB, and fails if it has got past 40 MB by then.
+pause() {
+  while bytes=$(sed -n 's/^rchar: //p' /proc/$run/io) && [ "$bytes" -lt 1000000 ]; do
+    grep -q '^State:.Z' /proc/$run/status && return 1
+  done
+
+  kill -STOP $run || return 1
+  until grep -q '^State:.[TZ]' /proc/$run/status; do [ -e /proc/$run ] || return 1; done
+  [ "$(sed -n 's/^rchar: //p' /proc/$run/io)" -lt 40000000 ]
+}
+
+# Writes 5,000,000 keys to live.log, as a logger that doesn't append and keeps it open as 3. Then
+# leaves a run paused partway through the log, which it knows by the name $1.
+start_paused() {
+  exec 3> live.log
+  seq 10000000 14999999 | sed 's/^/customer/' >&3
+  for _ in $(seq 20); do
+    rm -f s
+    "$PROGRAM" -f 1 --save s "$1" < live.log > out 2> err &
+    run=$!
+    if pause; then return; fi
+    kill -CONT $run || true
+    finish
+  done
+
+  fail "the run couldn't be paused in time, and printed: $(cat out err)"
+}
+
+expect_changed() {
+  [ "$code" = 2 ] && [ ! -s out ] && [ ! -e s ] && grep -q "^uniques: $1: .*changed" err \
+    || fail "$2, it exited with $code, and printed: $(cat out err)"
+}
+
+# The logger writes on at its old offset, so the log is no shorter for having been emptied.
+start_paused live.log
+: > live.log
+echo customer1 >&3
+kill -CONT $run
+finish
+expect_changed live.log "when the log was emptied as it was read"

@@ -716,3 +716,97 @@ test "the first sketches that ignored case still know their keys, in any spellin
     expect read_file_bytes("s") == codec.from_hex(caseless_in_hex)
   })
 }
+
+// These keys are long, so that a few of them take several reads.
+fn long_keys(name: Str, count: Int) -> Text {
+  List.filled_by(count, index => "{name}{index.zero_pad(1000)}\n").join("")
+}
+
+// What another program may do to a log, in place.
+type Rewrite = emptied | holed | cut | refilled | replaced | same_start | same_end | same_ends
+
+fn Rewrite.of(self, log: Str) -> Text {
+  half = log.size / 2
+  match self {
+    :emptied => ""
+    :holed => "{nuls(log.size)}late\n"
+    :cut => copy log[..half]
+    :refilled => long_keys("new", 30)
+    :replaced => log.replace("old", "new")
+    :same_start => log[..half] + long_keys("new", 20)
+    :same_end => "{log[..half].replace("old", "new")}{log[half..]}late\n"
+    :same_ends =>
+      log[..8000] + log[8000..log.size - 8000].replace("old", "new") + log.last_bytes(8000)
+  }
+}
+
+// What a run printed, and the sketch that it left.
+data Ending { outcome: CommandResult, sketch: List<u8>? }
+
+fn empty_sketch() -> List<u8> {
+  saving.encode(Tally.new(Sketch.new([7; 16], 10), :ungrouped))
+}
+
+fn ending_of(logs: Str) -> Ending {
+  write_file("s", empty_sketch())
+  Ending { outcome: run_command("-j 1 -f 1 --resume s {logs}"), sketch: read_file_bytes("s") }
+}
+
+fn refused_as_changed(name: Str) -> Ending {
+  Ending {
+    outcome: refused("{name}: it changed during the run, so run this again"),
+    sketch: empty_sketch(),
+  }
+}
+
+// Makes the logs and runs on them, again and again, and disturbs each run one file operation later.
+fn disturbed_endings(logs: Str, make: fn(), disturb: concurrent fn()) -> List<Ending> {
+  var endings = List<Ending>()
+  loop {
+    make()
+    (ending, disturbed) =
+      sim.pause_at_file_operation(endings.size + 1, 1m, () => ending_of(logs), _ => disturb())
+    if disturbed is none { return endings }
+    endings.push(ending)
+  }
+}
+
+// A rewrite may come before the run's first look, or after its last read.
+test "whenever a log is rewritten, the run counts all of one version of it, or fails as changed"
+    with scenarios {
+  log = long_keys("old", 24)
+  rewritten = each(Rewrite.all).of(log)
+  with_tool(() => {
+    allowed = [log, rewritten].map(version => {
+      write_file("log", version)
+      ending_of("log")
+    })
+
+    for ending in disturbed_endings(
+      "log",
+      () => write_file("log", log),
+      () => write_file("log", rewritten),
+    ) {
+      expect allowed.has(ending) or ending == refused_as_changed("log")
+    }
+  })
+}
+
+test "whenever a log grows, the run counts it, with or without what was added" with scenarios {
+  log = long_keys("old", each(0, 1, 6, 24))
+  grown = log + long_keys("new", each(1, 6))
+  with_tool(() => {
+    allowed = [log, grown].map(version => {
+      write_file("log", version)
+      ending_of("log")
+    })
+
+    for ending in disturbed_endings(
+      "log",
+      () => write_file("log", log),
+      () => write_file("log", grown),
+    ) {
+      expect ending.outcome.exit_code == 0 and allowed.has(ending)
+    }
+  })
+}

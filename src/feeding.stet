@@ -2,6 +2,7 @@
 import cores
 import io
 import ./key_case { KeyCase }
+import ./log_file
 import ./logs { Fields, Summary }
 import ./sketch { Secret }
 import ./tally { Grouping, Tally, TooManyGroups }
@@ -113,7 +114,7 @@ fn feed_log(
   }
 
   var batch = Batch {}
-  summary = logs.each_key(io.reader_or_stdin(input.path), fields, (key, value) => {
+  summary = log_file.each_key(input.path, fields, (key, value) => {
     batch.add(key_case.hash(secret, key), grouping.name_for(value))
   }) catch logs.Unusable(reason) {
     fail UnusableInput { name: input.name, reason }

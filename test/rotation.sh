@@ -56,3 +56,18 @@ echo customer1 >&3
 kill -CONT $run
 finish
 expect_changed live.log "when the log was emptied as it was read"
+
+start_paused live.log
+: > live.log
+kill -CONT $run
+finish
+expect_changed live.log "when the log stayed empty"
+
+start_paused live.log
+echo customer1 >&3
+mv live.log live.log.1
+echo customer2 > live.log
+kill -CONT $run
+finish
+[ "$code" = 0 ] && [ "$(sed -n 's/^count: //p' out)" -gt 4500000 ] \
+  || fail "when the log grew and was renamed, it exited with $code, and printed: $(cat out err)"

@@ -1,0 +1,78 @@
+// Opens a log, and notices if it's emptied or rewritten before it has all been read.
+import crc
+import io
+import tasks
+import ./logs { Fields, Summary, Unusable }
+
+// What a log's file was like at one moment. The checksum is of both its ends.
+type Mark { stat: io.Stat, checksum: u64 }
+
+// A log that has a hole begins with the same NULs after each rotation, so its start isn't enough.
+const end_size = 4096
+
+// Returns none unless it's a regular file, since a pipe's bytes can only be read once.
+fn mark_of(file: io.File) -> Mark? {
+  stat = file.stat()
+  if stat.kind is not :file { return none }
+  Mark { stat, checksum: checksum_of_ends(file, stat.size) }
+}
+
+// Of the file's first `size` bytes, this covers the first and the last `end_size`.
+fn checksum_of_ends(file: io.File, size: Int) -> u64 {
+  var ends = [u8(0); 2 * end_size]
+  start_size = min(size, end_size)
+  later_size = min(size - start_size, end_size)
+  var got = file.read_at(0, edit ends[..start_size])
+  got += file.read_at(size - later_size, edit ends[got..got + later_size])
+  crc.crc64(0, ends[..got])
+}
+
+// An append sets a file's time before its size, so for a moment it looks like a rewrite.
+const append_time = 1s
+
+fn Mark.is_rewritten_at_same_size(self, now: io.Stat) -> Bool {
+  now.size == @stat.size and now.modified != @stat.modified
+}
+
+// Fails unless the file has at most grown since this mark was made.
+fn Mark.check(self, file: io.File) {
+  var now = file.stat()
+  if @is_rewritten_at_same_size(now) {
+    _ = tasks.sleep(append_time)
+    now = file.stat()
+  }
+
+  if now.size < @stat.size or @is_rewritten_at_same_size(now) { fail Unusable.changed }
+  if checksum_of_ends(file, @stat.size) != @checksum { fail Unusable.changed }
+}
+
+// A log's open file, and what that was like when its reading began.
+type Watch = regular(io.File, Mark) | stream
+
+fn open(path: Path?) -> (io.Reader, Watch) {
+  named = path else return (io.stdin(), :stream)
+  file = io.open(named)
+  mark = mark_of(file) else return (file.into_reader(), :stream)
+  (file.reader(), :regular(file, mark))
+}
+
+fn Watch.check(self) {
+  if self is :regular(file, mark) { mark.check(file) }
+}
+
+// Like `logs.each_key`, but fails if the log changes meanwhile. A log with no path is standard
+// input.
+pub fn each_key<E>(path: Path?, fields: Fields, found: fn([u8], [u8]) fails E) -> Summary {
+  (input, watch) = open(path)
+  summary = logs.each_key(input, fields, found) catch e {
+    // A reader says that it's busy when its file has become shorter.
+    if e is io.Error { reason: :busy, .. } and watch is not :stream { fail Unusable.changed }
+
+    // A change may be why the log was refused.
+    watch.check()
+    fail e
+  }
+
+  watch.check()
+  summary
+}

@@ -14,25 +14,33 @@ pub inline fn skip_nuls(edit input: io.Reader) -> Bool {
   false
 }
 
-// Passes on each line, without its hole and without its LF or CR LF.
-pub fn for_each<E>(take input: io.Reader, handle: fn([u8]) fails E | io.Error) {
+const long_line_size = 1 << 20
+
+// Passes on each line, without its hole and without its LF or CR LF. Emptying a log as it's read
+// can open a hole in the middle of a line, so `check` may fail before each read of a long one.
+pub fn for_each<E>(
+  take input: io.Reader,
+  check: fn() fails E | io.Error,
+  handle: fn([u8]) fails E | io.Error,
+) {
   claim if succeeds {
     (last io.Reader.fill returned buffered and buffered <= 0) and io.Reader.fill never failed
   }
 
   while skip_nuls(edit input) {
-    size = fill_line(edit input)
+    size = fill_line(edit input, check)
     handle(without_ending(input.buffered()[..size]))
     input.skip(size)
   }
 }
 
 // Reads until the next line is buffered, and returns its size, with its ending.
-inline fn fill_line(edit input: io.Reader) -> Int {
+inline fn fill_line<E>(edit input: io.Reader, check: fn() fails E) -> Int {
   var searched = 0
   while input.fill(searched + 1) > searched {
     if input.buffered()[searched..].find('\n') is some(at) { return searched + at + 1 }
     searched = input.buffered().size
+    if searched >= long_line_size { check() }
   }
 
   searched

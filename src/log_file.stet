@@ -64,7 +64,7 @@ fn Watch.check(self) {
 // input.
 pub fn each_key<E>(path: Path?, fields: Fields, found: fn([u8], [u8]) fails E) -> Summary {
   (input, watch) = open(path)
-  summary = logs.each_key(input, fields, found) catch e {
+  summary = logs.each_key(input, fields, found, () => watch.check()) catch e {
     // A reader says that it's busy when its file has become shorter.
     if e is io.Error { reason: :busy, .. } and watch is not :stream { fail Unusable.changed }
 

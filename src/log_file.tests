@@ -38,14 +38,17 @@ test "a change to any byte of either end is noticed, though the log grows too" {
   }) fails Unusable.changed
 }
 
+// The logger doesn't append, so it writes on at its old offset.
+fn empty_in_place(offset: Size) {
+  file = io.open_to_write("log")
+  file.resize(0)
+  file.write_at(offset, "bob\n")
+}
+
 test "a log that already has a hole is refused if it's emptied again" {
   holed = "\0".repeat(10_000) + log
   io.save("log", holed)
-  expect count_keys(() => {
-    file = io.open_to_write("log")
-    file.resize(0)
-    file.write_at(holed.size, "bob\n")
-  }) fails Unusable.changed
+  expect count_keys(() => empty_in_place(holed.size)) fails Unusable.changed
 }
 
 fn set_time(seconds: Int) {
@@ -72,4 +75,16 @@ test "an append that has set the log's time, but not yet its size, isn't taken f
   )
 
   expect keys == 5000
+}
+
+test "a hole that opens in the middle of a line isn't gathered into memory" {
+  long_log = "ann-12\n".repeat(500_000)
+  io.save("log", long_log)
+  var longest = 0
+  expect each_key("log", :word(1, none), (key, _) => {
+    if longest == 0 { empty_in_place(long_log.size) }
+    longest = max(longest, key.size)
+  }) fails Unusable.changed
+
+  expect longest == "ann-12".size
 }

@@ -89,12 +89,15 @@ fn skip_hole(edit input: io.Reader) {
 // Whether an input is a log is judged by this many bytes, after any hole.
 const start_size = 4096
 
+pub fn check_nothing() {}
+
 // Passes the key and the group of each record to `found`, in order. The group is empty if the
-// record has none. Blank lines aren't records.
+// record has none. Blank lines aren't records. `check` is called as `lines.for_each` says.
 pub fn each_key<E>(
   take input: io.Reader,
   fields: Fields,
   found: fn([u8], [u8]) fails E,
+  check: fn() fails Unusable | io.Error = check_nothing,
 ) -> Summary {
   // It returns only if it read to the end of the input, and no read failed.
   claim if succeeds {
@@ -110,14 +113,15 @@ pub fn each_key<E>(
   if start.has(0) { fail Unusable.binary }
 
   match fields {
-    :word(key, by) => each_record(input, line => {
+    :word(key, by) => each_record(input, check, line => {
       pass_on(word(line, key), by.map(column => word(line, column)), found)
     })
-    :between_tabs(key, by) => each_record(input, line => {
+    :between_tabs(key, by) => each_record(input, check, line => {
       pass_on(between_tabs(line, key), by.map(column => between_tabs(line, column)), found)
     })
-    :json_member(key, by) => each_record(input, line => pass_on_members(line, key, by, found))
-    :csv_column(key, by) => each_csv_key(input, Wanted { key, by }, found)
+    :json_member(key, by) =>
+      each_record(input, check, line => pass_on_members(line, key, by, found))
+    :csv_column(key, by) => each_csv_key(input, Wanted { key, by }, found, check)
   }
 }
 
@@ -137,9 +141,13 @@ fn pass_on<E>(key: [u8], group: [u8]?, found: fn([u8], [u8]) fails E) -> Outcome
 }
 
 // Reads a format that has a record on each line.
-fn each_record<E>(take input: io.Reader, handle: fn([u8]) -> Outcome fails E) -> Summary {
+fn each_record<E>(
+  take input: io.Reader,
+  check: fn() fails Unusable | io.Error,
+  handle: fn([u8]) -> Outcome fails E,
+) -> Summary {
   var summary = Summary {}, line_number = 0, is_one_line_with_cr = false
-  lines.for_each(input, line => {
+  lines.for_each(input, check, line => {
     line_number += 1
     is_one_line_with_cr = line_number == 1 and line.has('\r')
     record = without_marks(line)
@@ -245,11 +253,13 @@ fn each_csv_key<E>(
   take input: io.Reader,
   wanted: Wanted,
   found: fn([u8], [u8]) fails E,
+  check: fn() fails Unusable | io.Error,
   max_lines: Int = max_row_lines,
 ) -> Summary {
   var rows = Rows.new(max_lines), header: Header? = none, summary = Summary {}
   lines.for_each(
     input,
+    check,
     line => rows.add_line(line, row => read_row(row, wanted, edit header, edit summary, found)),
   )
   rows.finish(row => read_row(row, wanted, edit header, edit summary, found))

@@ -385,6 +385,7 @@ fn check_against_model(texts: [Text], max_lines: Int) {
     io.reader("log"),
     Wanted { key: "k", by: none },
     (key, _) => keys.push(key.utf8_lossy()),
+    check_nothing,
     max_lines,
   )
 

@@ -71,3 +71,43 @@ kill -CONT $run
 finish
 [ "$code" = 0 ] && [ "$(sed -n 's/^count: //p' out)" -gt 4500000 ] \
   || fail "when the log grew and was renamed, it exited with $code, and printed: $(cat out err)"
+
+# Leaves a run reading a pipe, while app.log.1 and app.log wait their turns.
+start_waiting() {
+  rm -f s pipe
+  mkfifo pipe
+  echo ann > app.log.1
+  echo bob > app.log
+  "$PROGRAM" -j 1 -f 1 -p 24 --save s pipe app.log.1 app.log > out 2> err &
+  run=$!
+  exec 4> pipe
+}
+
+finish_waiting() {
+  exec 4>&-
+  finish
+}
+
+start_waiting
+mv app.log.1 app.log.2
+mv app.log app.log.1
+: > app.log
+finish_waiting
+expect_changed app.log.1 "when the logs were moved up as they waited"
+
+start_waiting
+: > app.log
+finish_waiting
+expect_changed app.log "when a log was emptied as it waited"
+
+start_waiting
+echo cy >> app.log
+finish_waiting
+[ "$code" = 0 ] && grep -qx "count: 3" out \
+  || fail "when a log grew as it waited, it exited with $code, and printed: $(cat out err)"
+
+# So a waiting log can't be kept open.
+mkdir many
+for number in $(seq 30000); do echo "user$number" > many/$number; done
+(ulimit -n 64 && STET_CORES=4 "$PROGRAM" -f 1 -p 24 many/*) > out
+grep -Eqx "count: (299|300).." out || fail "30,000 logs gave: $(cat out)"

@@ -1,8 +1,8 @@
 // These tests run the real main on a simulated machine.
 import codec
 import server/scenarios {
-  CommandResult, check_all_or_nothing, check_concurrent, read_file, read_file_bytes, run_command,
-  start_command, write_file,
+  CommandResult, check_all_or_nothing, check_concurrent, main_host, read_file, read_file_bytes,
+  run_command, start_command, write_file,
 }
 import sim
 import ./saving
@@ -809,4 +809,88 @@ test "whenever a log grows, the run counts it, with or without what was added" w
       expect ending.outcome.exit_code == 0 and allowed.has(ending)
     }
   })
+}
+
+fn rename(from: Path, to: Path) {
+  main_host().run_function(() => io.rename(from, to) catch _ { panic("it can be renamed") })
+}
+
+// Calls `disturb` while the file "log" waits for standard input to end.
+fn ending_after_wait(disturb: fn()) -> Ending {
+  write_file("s", empty_sketch())
+  run = start_command("-j 1 -f 1 --resume s - log")
+  expect run.wait_for_exit(1s) is none
+  disturb()
+  run.close_input()
+  exit_code = run.wait_for_exit(1m) else panic("it ends")
+  Ending {
+    outcome: CommandResult { exit_code, stdout: run.stdout(), stderr: run.stderr() },
+    sketch: read_file_bytes("s"),
+  }
+}
+
+test "a log that's rewritten in any way while it waits fails the run" with scenarios {
+  log = long_keys("old", 24)
+  rewritten = each(Rewrite.all).of(log)
+  with_tool(() => {
+    write_file("log", log)
+    expect ending_after_wait(() => write_file("log", rewritten)) == refused_as_changed("log")
+  })
+}
+
+test "so does a name that has come to lead to another file, whatever that holds, or to none"
+    with scenarios {
+  versions: List<Text?> = [none, "", "ann\n", "ann\nbob\n"]
+  (first, later) = (each(versions), each(versions))
+  if first is none and later is none { return }
+  with_tool(() => {
+    if first is some(text) { write_file("log", text) }
+    ending = ending_after_wait(() => {
+      if first is not none { rename("log", "log.1") }
+      if later is some(text) { write_file("log", text) }
+    })
+
+    expect ending == refused_as_changed("log")
+  })
+}
+
+test "a log that grows while it waits is counted in full, even if it's moved away and back"
+    with scenarios {
+  log = long_keys("old", each(0, 1, 6, 24))
+  grown = log + long_keys("new", each(1, 6))
+  with_tool(() => {
+    write_file("log", log)
+    ending = ending_after_wait(() => {
+      rename("log", "away")
+      write_file("away", grown)
+      rename("away", "log")
+    })
+
+    expect ending.outcome.exit_code == 0 and ending == ending_of("log")
+  })
+}
+
+test "whenever logs are moved up by one, the run counts the old set or the new one, or fails"
+    with scenarios {
+  logs = each("log.1 log", "log log.1")
+  with_tool(() => {
+    make_two_logs()
+    before = ending_of(logs)
+    move_logs_up()
+    allowed = [before, ending_of(logs), refused_as_changed("log"), refused_as_changed("log.1")]
+    for ending in disturbed_endings(logs, make_two_logs, move_logs_up) {
+      expect allowed.has(ending)
+    }
+  })
+}
+
+fn make_two_logs() {
+  write_file("log.1", "ann\n")
+  write_file("log", "bob\n")
+}
+
+fn move_logs_up() {
+  rename("log.1", "log.2")
+  rename("log", "log.1")
+  write_file("log", "cy\n")
 }

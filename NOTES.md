@@ -34,7 +34,8 @@
 - A line is malformed if it isn't a JSON object, or if it's in a CSV row that's invalid or has the wrong number of cells. Both formats have to be UTF-8. The sketch is still saved.
 - If a CSV row that spans lines has invalid quoting, or is still open at the end of the input or of its 10,000th line, only its first line is malformed, and reading begins again at its second. A quote is invalid inside an unquoted cell, or if it closes a cell and anything but a comma or the line's ending follows it. A row with valid quoting and another fault is skipped whole. Warnings give the input's own line numbers.
 - A run fails, and saves nothing, if any input can't be read, begins as a compressed file, UTF-16, UTF-32 or a saved sketch does, is binary, or is CSV whose first header is invalid or lacks the field of `--field` or `--by`.
-- A log's file is read up to the size that it has when its turn comes. If it's emptied or rewritten before that's done, the run fails as changed, even if there's another reason to refuse the log. What happens to it afterward doesn't matter.
+- A log's file is read up to the size that it has when its turn comes. If it's emptied or rewritten between the start of the run and the end of that reading, the run fails as changed, even if there's another reason to refuse the log. What happens to it afterward doesn't matter.
+- At its turn, a log's name has to lead to the same file as at the start. A copy with the same bytes is another file, and a file that has gone or has appeared has changed too. A log that's named twice has two turns.
 - A pipe can be named only once, by whatever name, so `- /dev/stdin` is refused. A file can be named any number of times.
 - The compressed files that are recognized are those of gzip, compress, Zstandard, LZ4, xz, lzma, bzip2 and zip. Any other input is binary if it has a NUL in its first 4,096 bytes after any hole. A later NUL that isn't in a hole is a byte like any other.
 - UTF-16 and UTF-32 are recognized by a byte-order mark, or by a mix of NULs and other bytes in the first four after any hole. So UTF-16 that has no mark, and begins with two characters beyond Latin-1, is usually refused as binary.

@@ -8,7 +8,11 @@ import ./sketch { Secret }
 import ./tally { Grouping, Tally, TooManyGroups }
 
 // A log with no path is standard input.
-pub data Input { name: Text, path: Path? }
+pub data Input { name: Text, path: Path?, first_mark: log_file.Mark? }
+
+pub fn Input.new(name: Str, path: Path?) -> Input {
+  Input { name, path, first_mark: log_file.first_mark(path) }
+}
 
 pub data UnusableInput { name: Text, reason: logs.Unusable }
 
@@ -114,7 +118,7 @@ fn feed_log(
   }
 
   var batch = Batch {}
-  summary = log_file.each_key(input.path, fields, (key, value) => {
+  summary = log_file.each_key(input.path, input.first_mark, fields, (key, value) => {
     batch.add(key_case.hash(secret, key), grouping.name_for(value))
   }) catch logs.Unusable(reason) {
     fail UnusableInput { name: input.name, reason }

@@ -1,11 +1,12 @@
-// Opens a log, and notices if it's emptied or rewritten before it has all been read.
+// Opens a log, and notices if it's replaced before its turn, or is emptied or rewritten at any time
+// from the start of the run until it has all been read.
 import crc
 import io
 import tasks
 import ./logs { Fields, Summary, Unusable }
 
 // What a log's file was like at one moment. The checksum is of both its ends.
-type Mark { stat: io.Stat, checksum: u64 }
+pub type Mark { stat: io.Stat, checksum: u64 }
 
 // A log that has a hole begins with the same NULs after each rotation, so its start isn't enough.
 const end_size = 4096
@@ -17,6 +18,14 @@ fn mark_of(file: io.File) -> Mark? {
   Mark { stat, checksum: checksum_of_ends(file, stat.size) }
 }
 
+// Marks a log at the start of the run. It isn't kept open, since there may be too many. Nor is a
+// pipe opened, since that would wake its writer. A log with no path is standard input.
+pub fn first_mark(path: Path?) -> Mark? {
+  named = try path
+  if (try io.stat(named)).kind is not :file { return none }
+  mark_of(io.open(named) catch io.Error { reason: :missing, .. } { return none })
+}
+
 // Of the file's first `size` bytes, this covers the first and the last `end_size`.
 fn checksum_of_ends(file: io.File, size: Int) -> u64 {
   var ends = [u8(0); 2 * end_size]
@@ -26,6 +35,8 @@ fn checksum_of_ends(file: io.File, size: Int) -> u64 {
   got += file.read_at(size - later_size, edit ends[got..got + later_size])
   crc.crc64(0, ends[..got])
 }
+
+fn Mark.is_of(self, file: io.Stat?) -> Bool { file is some(stat) and stat.is_same_file(@stat) }
 
 // An append sets a file's time before its size, so for a moment it looks like a rewrite.
 const append_time = 1s
@@ -49,21 +60,38 @@ fn Mark.check(self, file: io.File) {
 // A log's open file, and what that was like when its reading began.
 type Watch = regular(io.File, Mark) | stream
 
-fn open(path: Path?) -> (io.Reader, Watch) {
+// Fails if the name leads to another file than at the first mark, or that file has changed.
+fn open(path: Path?, first: Mark?) -> (io.Reader, Watch) {
   named = path else return (io.stdin(), :stream)
-  file = io.open(named)
-  mark = mark_of(file) else return (file.into_reader(), :stream)
-  (file.reader(), :regular(file, mark))
+  file = io.open(named) catch e {
+    if first is some(earlier) and not earlier.is_of(io.stat(named)) { fail Unusable.changed }
+    fail e
+  }
+
+  // The new mark is made before the first is checked, so that no change can fall between them.
+  match (first, mark_of(file)) {
+    (none, none) => (file.into_reader(), :stream)
+    (some(earlier), some(mark)) if earlier.is_of(mark.stat) => {
+      earlier.check(file)
+      (file.reader(), :regular(file, mark))
+    }
+    else => fail Unusable.changed
+  }
 }
 
 fn Watch.check(self) {
   if self is :regular(file, mark) { mark.check(file) }
 }
 
-// Like `logs.each_key`, but fails if the log changes meanwhile. A log with no path is standard
-// input.
-pub fn each_key<E>(path: Path?, fields: Fields, found: fn([u8], [u8]) fails E) -> Summary {
-  (input, watch) = open(path)
+// Like `logs.each_key`, but fails if the log has changed since its first mark, or changes
+// meanwhile.
+pub fn each_key<E>(
+  path: Path?,
+  first: Mark?,
+  fields: Fields,
+  found: fn([u8], [u8]) fails E,
+) -> Summary {
+  (input, watch) = open(path, first)
   summary = logs.each_key(input, fields, found, () => watch.check()) catch e {
     // A reader says that it's busy when its file has become shorter.
     if e is io.Error { reason: :busy, .. } and watch is not :stream { fail Unusable.changed }

@@ -225,7 +225,7 @@ fn run(options: Options) -> u8 {
   if options.threads is some(threads) { cores.at_most(threads) }
   field_name = options.field else fail Refusal { message: "--field is needed" }
   fields = parse_fields(options.format, field_name, options.by)
-  inputs = options.files.map(file => Input { name: file.text(), path: file.path() })
+  inputs = options.files.map(file => Input.new(file.text(), file.path()))
   check_pipes(inputs)
   (start, destination) = open_sketch(options)
   (fed, summaries) = feeding.feed_logs(start, inputs, fields)

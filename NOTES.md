@@ -36,6 +36,7 @@
 - A run fails, and saves nothing, if any input can't be read, begins as a compressed file, UTF-16, UTF-32 or a saved sketch does, is binary, or is CSV whose first header is invalid or lacks the field of `--field` or `--by`.
 - A log's file is read up to the size that it has when its turn comes. If it's emptied or rewritten between the start of the run and the end of that reading, the run fails as changed, even if there's another reason to refuse the log. What happens to it afterward doesn't matter.
 - At its turn, a log's name has to lead to the same file as at the start. A copy with the same bytes is another file, and a file that has gone or has appeared has changed too. A log that's named twice has two turns.
+- Standard input that's redirected from a file is checked as a named log is, if the user may open that file.
 - A pipe can be named only once, by whatever name, so `- /dev/stdin` is refused. A file can be named any number of times.
 - The compressed files that are recognized are those of gzip, compress, Zstandard, LZ4, xz, lzma, bzip2 and zip. Any other input is binary if it has a NUL in its first 4,096 bytes after any hole. A later NUL that isn't in a hole is a byte like any other.
 - UTF-16 and UTF-32 are recognized by a byte-order mark, or by a mix of NULs and other bytes in the first four after any hole. So UTF-16 that has no mark, and begins with two characters beyond Latin-1, is usually refused as binary.

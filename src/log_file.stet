@@ -18,12 +18,17 @@ fn mark_of(file: io.File) -> Mark? {
   Mark { stat, checksum: checksum_of_ends(file, stat.size) }
 }
 
+// A log with no path is standard input, which may be redirected from a file.
+fn path_to_mark(path: Path?) -> Path { path else "/dev/stdin" }
+
 // Marks a log at the start of the run. It isn't kept open, since there may be too many. Nor is a
-// pipe opened, since that would wake its writer. A log with no path is standard input.
+// pipe opened, since that would wake its writer.
 pub fn first_mark(path: Path?) -> Mark? {
-  named = try path
+  named = path_to_mark(path)
   if (try io.stat(named)).kind is not :file { return none }
-  mark_of(io.open(named) catch io.Error { reason: :missing, .. } { return none })
+
+  // A named log will fail at its turn. Standard input can be read without the right to open it.
+  mark_of(io.open(named) catch io.Error { reason: :missing | :denied, .. } { return none })
 }
 
 // Of the file's first `size` bytes, this covers the first and the last `end_size`.
@@ -62,7 +67,8 @@ type Watch = regular(io.File, Mark) | stream
 
 // Fails if the name leads to another file than at the first mark, or that file has changed.
 fn open(path: Path?, first: Mark?) -> (io.Reader, Watch) {
-  named = path else return (io.stdin(), :stream)
+  if path is none and first is none { return (io.stdin(), :stream) }
+  named = path_to_mark(path)
   file = io.open(named) catch e {
     if first is some(earlier) and not earlier.is_of(io.stat(named)) { fail Unusable.changed }
     fail e
@@ -73,7 +79,7 @@ fn open(path: Path?, first: Mark?) -> (io.Reader, Watch) {
     (none, none) => (file.into_reader(), :stream)
     (some(earlier), some(mark)) if earlier.is_of(mark.stat) => {
       earlier.check(file)
-      (file.reader(), :regular(file, mark))
+      (if path is none { io.stdin() } else { file.reader() }, :regular(file, mark))
     }
     else => fail Unusable.changed
   }

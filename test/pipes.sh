@@ -51,3 +51,7 @@ for name in - /dev/stdin; do
 done
 
 "$PROGRAM" -f 1 - /dev/stdin log < log | grep -qx "count: 1" || fail "a file was taken for a pipe"
+
+# A file that has been partly read is read on from there.
+printf 'ann\nbob\n' > two
+{ read -r _; "$PROGRAM" -f 1 -p 24 -; } < two | grep -qx "count: 1" || fail "a file was read again"

@@ -50,12 +50,14 @@ expect_changed() {
 }
 
 # The logger writes on at its old offset, so the log is no shorter for having been emptied.
-start_paused live.log
-: > live.log
-echo customer1 >&3
-kill -CONT $run
-finish
-expect_changed live.log "when the log was emptied as it was read"
+for name in live.log -; do
+  start_paused $name
+  : > live.log
+  echo customer1 >&3
+  kill -CONT $run
+  finish
+  expect_changed $name "when $name was emptied as it was read"
+done
 
 start_paused live.log
 : > live.log

@@ -894,3 +894,27 @@ fn move_logs_up() {
   rename("log", "log.1")
   write_file("log", "cy\n")
 }
+
+test "an option that's given twice is refused, by either name, even with the same value"
+    with scenarios {
+  arguments = each(
+    "-p 20 -f 1 --by 2 --by 3 -",
+    "-p 24 -f 1 --field 1 --save t monday",
+    "--resume other --resume s",
+    "-f 1 --resume s --resume=s monday",
+    "-f 1 --save t --save t monday",
+    "-f 1 --save t --ignore-case monday --ignore-case",
+    "-f 1 --save t --by 2 --prefix 1 --prefix 1 monday",
+    "-f 1 --save t --format words --format tsv monday",
+    "-f 1 --resume s -p14 --precision 14 monday",
+    "-f 1 --resume s --threads 1 -j 2 monday",
+  )
+
+  with_tool(() => {
+    expect run_command("-p 14 -f 1 --save s tuesday tuesday") == counted(1)
+    saved = read_file_bytes("s")
+    outcome = run_command(arguments, input: "ann de /a\nbob fr /a\n")
+    expect outcome.exit_code == 2 and outcome.stdout == "" and outcome.stderr.contains("twice")
+    expect read_file_bytes("s") == saved and read_file_bytes("t") is none
+  })
+}

@@ -41,6 +41,7 @@
 - The compressed files that are recognized are those of gzip, compress, Zstandard, LZ4, xz, lzma, bzip2 and zip. Any other input is binary if it has a NUL in its first 4,096 bytes after any hole. A later NUL that isn't in a hole is a byte like any other.
 - UTF-16 and UTF-32 are recognized by a byte-order mark, or by a mix of NULs and other bytes in the first four after any hole. So UTF-16 that has no mark, and begins with two characters beyond Latin-1, is usually refused as binary.
 - A line has no size limit, except that the JSON parser can't take a line of 1 GiB or more, which is reported as malformed. Each thread holds one record in memory, or after an open CSV quote, up to 10,000 lines. To ignore case, it holds a copy of the key too.
+- No option may be given twice, by either name, even a flag or with the same value.
 - `--save` never replaces a file, and `--resume` never starts a new sketch. They can't be given together.
 - A sketch keeps its secret and its precision, and only its owner may read its file. It doesn't keep the fields or the format, since those may change from one log to the next.
 - If two runs add to one sketch at once, the one that finishes second fails and has to be run again, because running counts can't be merged.

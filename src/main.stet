@@ -43,6 +43,20 @@ Options is cli.Cli {
   resume as "--resume SKETCH"
 }
 
+fn read_options() -> Options {
+  options = cli.read<Options>("uniques", reject_repeats: true)
+
+  // That lets a flag be repeated. Until --, a word that looks like an option can't be anything
+  // else.
+  words = Env.args()
+  end = words.find_where(word => word == "--") else words.size
+  if words[..end].count(word => word == "--ignore-case") > 1 {
+    fail cli.invalid("uniques", "--ignore-case was given twice")
+  }
+
+  options
+}
+
 const default_precision = 14
 
 type Format = words | tsv | csv | jsonl
@@ -251,7 +265,7 @@ fn main() -> u8 {
   claim never uses Console except [run, cli.read, cli.report]
   claim never uses Stdout except [run, cli.read, cli.report]
 
-  options = cli.read<Options>("uniques") catch e { return cli.report(e) }
+  options = read_options() catch e { return cli.report(e) }
   run(options) catch e {
     warn(match e {
       Refusal(refusal) => refusal.message

@@ -918,3 +918,10 @@ test "an option that's given twice is refused, by either name, even with the sam
     expect read_file_bytes("s") == saved and read_file_bytes("t") is none
   })
 }
+
+test "a log may be named twice, even if its name looks like an option" with scenarios {
+  with_tool(() => {
+    write_file("--ignore-case", "Ann\nann\n")
+    expect run_command("-f 1 --ignore-case -- --ignore-case --ignore-case") == counted(1)
+  })
+}

@@ -925,3 +925,36 @@ test "a log may be named twice, even if its name looks like an option" with scen
     expect run_command("-f 1 --ignore-case -- --ignore-case --ignore-case") == counted(1)
   })
 }
+
+test "a JSON path finds an inner name that has a dot, for a key and for a group" with scenarios {
+  lines = [
+    `{"attributes":{"user.id":"ann","http.route":"/a"}}`,
+    `{"attributes":{"user":{"id":"ann"},"http.route":"/b"}}`,
+    `{"attributes.user":{"id":"bob"},"attributes":{"http":{"route":"/a"}}}`,
+    `{"attributes":{"user.id":"cy"}}`,
+    `{"attributes":{"user.name":"dee","http.route":"/c"}}`,
+  ]
+
+  command = "-p 20 --format jsonl -f attributes.user.id --by attributes.http.route -"
+  warning = "uniques: -: skipped 1 keyless line, starting at line 5\n"
+  with_tool(() => {
+    expect run_command(command, input: lines.join("\n"))
+      == grouped(3, ["\t1", "/a\t2", "/b\t1"], warning)
+  })
+}
+
+test "a JSON path is one name, or else a name at each dot, or else has the longest names it can"
+    with scenarios {
+  lines = [
+    `{"id":1,"a":{"b":{"c":"wrong"}},"a.b.c":"whole"}`,
+    `{"id":2,"a.b":{"c":"wrong"},"a":{"b.c":"wrong","b":{"c":"steps"}}}`,
+    `{"id":3,"a":{"b.c":"wrong"},"a.b":{"c":"long"}}`,
+    `{"id":4,"a.b":{"d":"wrong"},"a":{"b":7,"b.c":"short"}}`,
+    `{"id":5,"a":{"b":{"c":null},"b.c":"wrong"}}`,
+  ]
+
+  with_tool(() => {
+    expect run_command("-p 20 --format jsonl -f id --by a.b.c -", input: lines.join("\n"))
+      == grouped(5, ["\t1", "long\t1", "short\t1", "steps\t1", "whole\t1"])
+  })
+}

@@ -620,3 +620,44 @@ test "asking for groups changes no key and no warning" (lines: List<(LineStart, 
   log = "k,n\n" + lines.map(((start, end)) => "{start.text}{end.text}\n").join("")
   expect scan(log, grouped) == scan(log, plain)
 }
+
+// Every way to read the path a.b.c.d, with a slash between names, in the order that they're taken.
+const readings: List<Text> = [
+  "a.b.c.d", "a/b/c/d", "a.b.c/d", "a.b/c.d", "a.b/c/d", "a/b.c.d", "a/b.c/d", "a/b/c.d",
+]
+
+// What a record has for one reading. A dead end has all of its names but the last.
+type Finding = nothing | dead_end | text | null
+
+// Writes an object that has each of these values at the end of its names.
+fn nested(members: [(Text, Text)]) -> Text {
+  written = members.group_by(((names, _)) => copy names.cut('/').0).map((name, inside) => {
+    deeper = inside.filter_map(((names, value)) => names.cut('/').1.map(rest => (copy rest, value)))
+    "\"{name}\":{if deeper.is_empty() { inside[0].1 } else { nested(deeper) }}"
+  })
+
+  "\{{written.join(",")}}"
+}
+
+test "of all the readings of a path, the first that finds a member is taken" (drawn: [Finding; 8]) {
+  // Each reading gets its turn to be the first that could find one.
+  first = each(0..8)
+  var members = List<(Text, Text)>(), expected: Text? = none
+  for index, reading in readings {
+    finding = drawn[index]
+    if finding is :nothing { continue }
+    if finding is :dead_end or index < first {
+      members.push(("{reading}x", "0"))
+    } else {
+      members.push((reading, if finding is :text { "\"{reading}\"" } else { "null" }))
+      if expected is none {
+        expected = if finding is :text { reading } else { "" }
+      }
+    }
+  }
+
+  value = expected else ""
+  line = nested(each(members, members.reversed()) + [("k", "1")])
+  expect scan_groups(line, :json_member("k", "a.b.c.d")) == (["1/{value}"], Summary {})
+  expect scan(line, :json_member("a.b.c.d", none)).0.join("") == value
+}

@@ -30,6 +30,7 @@
 - Past the first 4,096 bytes after that hole, a run of NULs of any length at the start of a line is a hole too, even inside a quoted cell. It has to be the very first thing in its line, so NULs after a byte-order mark are kept.
 - A CSV row whose cells are exactly the header's names, in any order, is a new header. It gives no key and no warning, and later rows follow its order. Only the empty name can be repeated in a header, and a new one has to have it as many times.
 - A JSON number is a key as it's written, so `42` and `"42"` are one key, and `42.0` is another. `true` and `false` are keys too. If a record repeats a name, its last value is used. Half a surrogate pair reads as U+FFFD.
+- A JSON path is first tried as one name, and then with every dot dividing two. Failing both, each dot may divide names or be part of one, and the reading with the longest first name wins, then the longest second, and so on. Any member counts as found, even a null.
 - A field that's missing or empty, or is a JSON null, list or object, is no key. That's reported, but the exit code stays 0. A line with nothing but blanks and tabs is ignored, even in `tsv` and `csv`, where it could have been read as a key of spaces.
 - A line is malformed if it isn't a JSON object, or if it's in a CSV row that's invalid or has the wrong number of cells. Both formats have to be UTF-8. The sketch is still saved.
 - If a CSV row that spans lines has invalid quoting, or is still open at the end of the input or of its 10,000th line, only its first line is malformed, and reading begins again at its second. A quote is invalid inside an unquoted cell, or if it closes a cell and anything but a comma or the line's ending follows it. A row with valid quoting and another fault is skipped whole. Warnings give the input's own line numbers.

@@ -958,3 +958,21 @@ test "a JSON path is one name, or else a name at each dot, or else has the longe
       == grouped(5, ["\t1", "long\t1", "short\t1", "steps\t1", "whole\t1"])
   })
 }
+
+test "a line that has more than white space after a CR is malformed, in words" with scenarios {
+  input = "ann\nbob\rcy\rdee\r\neve\r\r\n \r \nfay \r\t\nann\r\n"
+  warning = "uniques: -: skipped 1 malformed line, starting at line 2\n"
+  with_tool(() => {
+    expect run_command("-p 24 -f 1 -", input)
+      == CommandResult { ..counted(3, warning), exit_code: 1 }
+  })
+}
+
+test "so it is in tsv, where it makes no group either" with scenarios {
+  input = "\nann\tfr\tx\rbob\tfr\tx\r\ncy\tde\r\ndee\tit\neve\tes\tx\rfay\tes\tx\r"
+  warning = "uniques: -: skipped 2 malformed lines, starting at line 2\n"
+  with_tool(() => {
+    expect run_command("-p 20 --format tsv -f 1 --by 2 -", input)
+      == CommandResult { ..grouped(2, ["de\t1", "it\t1"], warning), exit_code: 1 }
+  })
+}

@@ -282,6 +282,7 @@ table LinePiece | bytes: Str {
   tab           | "\t"
   lf            | "\n"
   cr_lf         | "\r\n"
+  cr            | "\r"
 }
 
 test "a column is found as a plain reading of each line finds it" (
@@ -290,12 +291,23 @@ test "a column is found as a plain reading of each line finds it" (
 ) {
   is_tsv = each(false, true)
   text = pieces.map(piece => piece.bytes).join("")
-  var keys = List<Text>(), keyless = List<Int>()
+  field = if is_tsv { Fields.between_tabs(column, none) } else { Fields.word(column, none) }
+  if text.lines() is [only] and only.has('\r') {
+    expect scan(text, field) fails Unusable.cr_endings
+    return
+  }
+
+  var keys = List<Text>(), keyless = List<Int>(), malformed = List<Int>()
   for index, line in text.lines() {
     if line.is_blank() { continue }
+    if line.replace(" ", "").replace("\t", "").lower_ascii().contains("\rk") {
+      malformed.push(index + 1)
+      continue
+    }
+
     var cells: List<Text> = [""]
     for byte in line.bytes {
-      if byte == '\t' or (byte == ' ' and not is_tsv) {
+      if byte == '\t' or (byte is ' ' | '\r' and not is_tsv) {
         cells.push("")
       } else {
         cells[cells.size - 1].push(byte)
@@ -310,8 +322,8 @@ test "a column is found as a plain reading of each line finds it" (
     }
   }
 
-  field = if is_tsv { Fields.between_tabs(column, none) } else { Fields.word(column, none) }
-  expect scan(text, field) == (keys, Summary { keyless: skipped(keyless) })
+  expect scan(text, field)
+    == (keys, Summary { keyless: skipped(keyless), malformed: skipped(malformed) })
 }
 
 table LogPiece | bytes: Str {
@@ -557,6 +569,34 @@ test "however its lines end, a log gives all of its keys or is refused" (
   }
 
   expect scanned == (keys, Summary {})
+}
+
+table Ending | bytes: Str {
+  lf         | "\n"
+  cr_lf      | "\r\n"
+  cr         | "\r"
+}
+
+test "however its endings are mixed, a log gives no false key, and loses none without a report" (
+  records: List<(u8, Ending)>,
+) {
+  (field, header, before, after) = each(
+    (Fields.word(1, none), "", "", " x"),
+    (Fields.between_tabs(1, none), "", "", "\tx"),
+    (Fields.between_tabs(2, none), "", "x\t", "\tx"),
+    (Fields.json_member("k", none), "", `{"k":`, "}"),
+    (Fields.csv_column("k", none), "k,n\n", "", ",x"),
+  )
+
+  written = records.map(((number, _)) => "{number}")
+  lines = records.map(((number, ending)) => "{before}{number}{after}{ending.bytes}")
+  (keys, summary) = scan(header + lines.join(""), field) catch Unusable(_) {
+    expect records.any(((_, ending)) => ending is :cr)
+    return
+  }
+
+  expect keys.all(key => written.has(key))
+  expect (keys == written) == (summary.malformed.lines == 0)
 }
 
 // Returns each record as "key/group".

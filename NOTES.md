@@ -24,7 +24,7 @@
 - Keys are compared byte for byte, with no trimming, and unless the sketch ignores case, no change of case. CSV quotes and JSON escapes are undone first, and a CR LF inside a CSV cell is read as LF.
 - `--ignore-case` takes A to Z for a to z in every key, so `true` and `"TRUE"` are one JSON key, as are `1E3` and `1e3`. The names of fields, and those of a repeated CSV header, still have to match exactly.
 - Whether a sketch ignores case is fixed when it's made, even if it's empty. One that does carries on doing so, with or without the option. One that doesn't refuses `--ignore-case`, even with no log.
-- A line ends with LF or CR LF, and a last line with no ending is a record too. A log that's all one line and has a CR in it is refused, since its lines must end with CR alone. In a longer log, such a CR is a blank in `words`, and part of a key in `tsv`.
+- A line ends with LF or CR LF, and a last line with no ending is a record too. A log that's all one line and has a CR in it is refused, since its lines must end with CR alone. In a longer log in `words` or `tsv`, a line is malformed if anything but white space (a space, tab, CR or form feed) follows a CR in it. Any other CR is a blank in `words`, and part of its field in `tsv`.
 - A byte-order mark at the start of any line is dropped, so that logs can be joined. In CSV that's at the start of any row, and a mark inside a quoted cell is kept.
 - A hole is a run of NULs at the very start of an input, as rotation can leave. The input is read, or refused, as if it weren't there. One to three NULs before other bytes aren't a hole.
 - Past the first 4,096 bytes after that hole, a run of NULs of any length at the start of a line is a hole too, even inside a quoted cell. It has to be the very first thing in its line, so NULs after a byte-order mark are kept.
@@ -32,7 +32,7 @@
 - A JSON number is a key as it's written, so `42` and `"42"` are one key, and `42.0` is another. `true` and `false` are keys too. If a record repeats a name, its last value is used. Half a surrogate pair reads as U+FFFD.
 - A JSON path is first tried as one name, and then with every dot dividing two. Failing both, each dot may divide names or be part of one, and the reading with the longest first name wins, then the longest second, and so on. Any member counts as found, even a null.
 - A field that's missing or empty, or is a JSON null, list or object, is no key. That's reported, but the exit code stays 0. A line with nothing but blanks and tabs is ignored, even in `tsv` and `csv`, where it could have been read as a key of spaces.
-- A line is malformed if it isn't a JSON object, or if it's in a CSV row that's invalid or has the wrong number of cells. Both formats have to be UTF-8. The sketch is still saved.
+- In `jsonl` and `csv`, a line is malformed if it isn't a JSON object, or if it's in a CSV row that's invalid or has the wrong number of cells. Both formats have to be UTF-8. The sketch is still saved.
 - If a CSV row that spans lines has invalid quoting, or is still open at the end of the input or of its 10,000th line, only its first line is malformed, and reading begins again at its second. A quote is invalid inside an unquoted cell, or if it closes a cell and anything but a comma or the line's ending follows it. A row with valid quoting and another fault is skipped whole. Warnings give the input's own line numbers.
 - A run fails, and saves nothing, if any input can't be read, begins as a compressed file, UTF-16, UTF-32 or a saved sketch does, is binary, or is CSV whose first header is invalid or lacks the field of `--field` or `--by`.
 - A log's file is read up to the size that it has when its turn comes. If it's emptied or rewritten between the start of the run and the end of that reading, the run fails as changed, even if there's another reason to refuse the log. What happens to it afterward doesn't matter.

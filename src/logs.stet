@@ -114,9 +114,11 @@ pub fn each_key<E>(
 
   match fields {
     :word(key, by) => each_record(input, check, line => {
+      if hides_a_line(line) { return :malformed }
       pass_on(word(line, key), by.map(column => word(line, column)), found)
     })
     :between_tabs(key, by) => each_record(input, check, line => {
+      if hides_a_line(line) { return :malformed }
       pass_on(between_tabs(line, key), by.map(column => between_tabs(line, column)), found)
     })
     :json_member(key, by) =>
@@ -126,6 +128,9 @@ pub fn each_key<E>(
 }
 
 type Outcome = keyed | keyless | malformed
+
+// Lines that end with CR alone run together, and all but the first would be lost.
+inline fn hides_a_line(line: [u8]) -> Bool { line.trim_end().has('\r') }
 
 // A value that's missing is the same as one that's empty.
 inline fn word(line: [u8], column: Column) -> [u8] { line.words().get(column - 1) else "" }

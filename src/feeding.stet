@@ -113,8 +113,12 @@ fn feed_log(
 
   // It reads this log, and reports the lines that were skipped there.
   claim if succeeds {
-    (any io.reader_or_stdin(path) returned _ { identical(path, input.path) })
-      and (any logs.each_key(_, used, _) returned found { used == fields and result == found })
+    any log_file.each_key(path, first, used, _) returned found {
+      identical(path, input.path)
+        and first == input.first_mark
+        and used == fields
+        and result == found
+    }
   }
 
   var batch = Batch {}
@@ -124,6 +128,7 @@ fn feed_log(
     fail UnusableInput { name: input.name, reason }
   }
 
+  prove feed_batch never failed
   feed_batch(batch)
   summary
 }
@@ -137,7 +142,7 @@ pub fn feed_logs(take start: Tally, inputs: [Input], fields: Fields) -> (Tally, 
   claim before Grouping.name_for(used, _) { used == start.grouping }
   claim if succeeds { feed_log never failed and result.1.size == inputs.size }
   claim if succeeds {
-    logs.each_key never failed and io.reader_or_stdin never failed
+    log_file.each_key never failed and logs.each_key never failed and io.open never failed
   }
 
   // Each log is read, and has its own summary. The tally is taken only after that.

@@ -67,6 +67,21 @@ type Watch = regular(io.File, Mark) | stream
 
 // Fails if the name leads to another file than at the first mark, or that file has changed.
 fn open(path: Path?, first: Mark?) -> (io.Reader, Watch) {
+  claim if succeeds {
+    if path is some(wanted) {
+      result.0.name == wanted.display() and any io.open(opened) returned _ { opened == wanted }
+    } else {
+      io.stdin called
+    }
+  }
+
+  // A log that was a regular file is checked against its first mark, and watched from then on.
+  claim if succeeds and first is some(earlier) {
+    (any Mark.check(checked, _) returned _ { checked == earlier })
+      and result.1 is :regular(_, mark)
+      and mark.stat.is_same_file(earlier.stat)
+  }
+
   if path is none and first is none { return (io.stdin(), :stream) }
   named = path_to_mark(path)
   file = io.open(named) catch e {
@@ -97,6 +112,21 @@ pub fn each_key<E>(
   fields: Fields,
   found: fn([u8], [u8]) fails E,
 ) -> Summary {
+  // It reads this log, and reports the lines that were skipped there.
+  claim if succeeds {
+    (any open(opened, earlier) returned _ { identical(opened, path) and earlier == first })
+      and (any logs.each_key(_, used, _, _) returned summary {
+        used == fields and result == summary
+      })
+  }
+
+  // A regular file has to pass a check after its last read.
+  claim if succeeds and first is not none {
+    after logs.each_key(_, _, _, _) returned _ { Mark.check returned _ }
+  }
+
+  claim if succeeds { logs.each_key never failed and io.open never failed }
+
   (input, watch) = open(path, first)
   summary = logs.each_key(input, fields, found, () => watch.check()) catch e {
     // A reader says that it's busy when its file has become shorter.

@@ -174,6 +174,19 @@ spec fn are_named(inputs: [Input], files: [cli.FileOrDash]) -> Bool {
     and every index, file in files { identical(inputs[index].path, file.path()) }
 }
 
+fn mark_inputs(files: [cli.FileOrDash]) -> List<Input> {
+  claim if succeeds { are_named(result, files) }
+
+  var inputs = List<Input>()
+  for index, file in files {
+    invariant are_named(inputs, files[..index])
+
+    inputs.push(Input.new(file.text(), file.path()))
+  }
+
+  inputs
+}
+
 spec fn has_malformed_line(summaries: [logs.Summary]) -> Bool {
   any summary in summaries { summary.malformed.lines > 0 }
 }
@@ -239,7 +252,7 @@ fn run(options: Options) -> u8 {
   if options.threads is some(threads) { cores.at_most(threads) }
   field_name = options.field else fail Refusal { message: "--field is needed" }
   fields = parse_fields(options.format, field_name, options.by)
-  inputs = options.files.map(file => Input.new(file.text(), file.path()))
+  inputs = mark_inputs(options.files)
   check_pipes(inputs)
   (start, destination) = open_sketch(options)
   (fed, summaries) = feeding.feed_logs(start, inputs, fields)

@@ -178,11 +178,7 @@ fn mark_inputs(files: [cli.FileOrDash]) -> List<Input> {
   claim if succeeds { are_named(result, files) }
 
   var inputs = List<Input>()
-  for index, file in files {
-    invariant are_named(inputs, files[..index])
-
-    inputs.push(Input.new(file.text(), file.path()))
-  }
+  for file in files { inputs.push(Input.new(file.text(), file.path())) }
 
   inputs
 }

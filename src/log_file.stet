@@ -43,8 +43,9 @@ fn checksum_of_ends(file: io.File, size: Int) -> u64 {
 
 fn Mark.is_of(self, file: io.Stat?) -> Bool { file is some(stat) and stat.is_same_file(@stat) }
 
-// An append sets a file's time before its size, so for a moment it looks like a rewrite.
-const append_time = 1s
+// An append sets a file's time before its size, so it looks like a rewrite until it's done. That's
+// usually a few microseconds, but a busy disk can hold it up.
+const max_append_time = 3s
 
 fn Mark.is_rewritten_at_same_size(self, now: io.Stat) -> Bool {
   now.size == @stat.size and now.modified != @stat.modified
@@ -52,9 +53,10 @@ fn Mark.is_rewritten_at_same_size(self, now: io.Stat) -> Bool {
 
 // Fails unless the file has at most grown since this mark was made.
 fn Mark.check(self, file: io.File) {
-  var now = file.stat()
-  if @is_rewritten_at_same_size(now) {
-    _ = tasks.sleep(append_time)
+  var now = file.stat(), waited = 0s
+  while @is_rewritten_at_same_size(now) and waited < max_append_time {
+    if tasks.sleep(5ms) is not :woke { fail file.error(:canceled) }
+    waited += 5ms
     now = file.stat()
   }
 

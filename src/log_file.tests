@@ -1,4 +1,5 @@
 import file_details
+import sim
 import system { FakeDisk, FileTime }
 
 with Fs, Disk, FileInfo, FileControl = FakeDisk.new()
@@ -65,16 +66,19 @@ test "a rewrite is noticed even if it keeps the log's size and time" {
 }
 
 test "an append that has set the log's time, but not yet its size, isn't taken for a rewrite" {
+  sim.set_max_delay(0ms)  // Otherwise the size could be set before the time.
   io.save("log", log)
+  delay = each(1ms, 500ms, 2900ms)
+  began = Clock.monotonic()
   (keys, _) = tasks.all(
     () => count_keys(() => set_time(9)),
     () => {
-      _ = tasks.sleep(500ms)
+      _ = tasks.sleep(delay)
       io.open_to_write("log").add("bob\n")
     },
   )
 
-  expect keys == 5000
+  expect keys == 5000 and Clock.monotonic() - began < delay + 10ms
 }
 
 test "a hole that opens in the middle of a line isn't gathered into memory" {

@@ -1,8 +1,8 @@
 # Notes
 
 ## Open questions
-- **Is it all right that `--ignore-case` needs a new sketch?** A sketch that was saved without it refuses it. That sketch has only the hash of `Ann` as it was typed, so `Ann` would count again as `ann`, which rule 1 forbids. A nightly run has to start over with `--save`, on the old logs too if they're to be counted.
-- **Should resuming a sketch that ignores case need `--ignore-case` again?** For now the sketch carries it on, as it does its precision and prefix.
+- **Is it all right that `touch` on a log during a run fails it as changed?** A new time with no new bytes is the only sign of a rewrite that keeps a log's size and both its ends. An append looks the same until it's done, so the run waits up to 3 s for the log to grow. One that a stalled disk holds up for longer would be refused, in spite of rule 13. Going by the bytes alone would refuse neither, and would miss that rewrite.
+- **Should a run that can't print its count undo its save?** It exits with 2, yet the sketch has been updated. That's the one known exception to "a failed run leaves a saved sketch as it was". Nothing is lost, and repeating the run is safe.
 
 ## Rules that must always hold
 1. A key that has been seen before never changes the count, whichever file, thread or run it comes from, and whether logs are joined, rotated or given apart. A key that a group has seen changes nothing when it comes in that group again.

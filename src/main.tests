@@ -120,7 +120,7 @@ fn counted_skipping(count: Int, lines: Int, first_line: Int) -> CommandResult {
   CommandResult { ..counted(count, warning), exit_code: 1 }
 }
 
-test "a stray quote in CSV costs only its own line" with scenarios {
+test "a stray quote in CSV costs only its own line, if nothing closes it validly" with scenarios {
   with_tool(() => {
     write_file(
       "q.csv",
@@ -139,6 +139,16 @@ test "a stray quote in CSV costs only its own line" with scenarios {
         """,
     )
     expect run_command("-f user --format csv q.csv") == counted_skipping(4, lines: 2, first_line: 2)
+  })
+}
+
+// README.md gives this as a limit, since the input can't settle where such a cell ends.
+test "a later cell that begins with a line break closes a stray quote" with scenarios {
+  with_tool(() => {
+    write_file("q.csv", "id,note\nann,\"red shoes\nbob,ok\ncy,\"\nthanks\"\n")
+    warning = "uniques: q.csv: skipped 1 malformed line, starting at line 5\n"
+    expect run_command("-f id --format csv q.csv")
+      == CommandResult { ..counted(1, warning), exit_code: 1 }
   })
 }
 

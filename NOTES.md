@@ -1,23 +1,18 @@
 # Notes
 
-## Open questions
-- **Is it all right that `touch` on a log during a run fails it as changed?** A new time with no new bytes is the only sign of a rewrite that keeps a log's size and both its ends. An append looks the same until it's done, so the run waits up to 3 s for the log to grow. One that a stalled disk holds up for longer would be refused, in spite of rule 13. Going by the bytes alone would refuse neither, and would miss that rewrite.
-- **Should a run that can't print its count undo its save?** It exits with 2, yet the sketch has been updated. That's the one known exception to "a failed run leaves a saved sketch as it was". Nothing is lost, and repeating the run is safe.
-
 ## Rules that must always hold
 1. A key that has been seen before never changes the count, whichever file, thread or run it comes from, and whether logs are joined, rotated or given apart. A key that a group has seen changes nothing when it comes in that group again.
 2. A key's register and rank come from its keyed hash alone.
 3. Registers only rise.
 4. When a key raises a register, the count grows by one over the chance that a fresh key would have raised any register just before. Nothing else changes the count.
 5. Threads give the total and the groups that feeding the same records one at a time, in one order, would give.
-6. A resumed sketch carries on exactly where it stopped, and a failed, killed or simultaneous run never loses what was saved.
+6. A resumed sketch carries on exactly where it stopped, and a failed, killed or simultaneous run never loses what was saved. A refused input, or any other failure before the save, leaves a saved sketch as it was. A run that fails only because it can't print its count keeps its save.
 7. A count never looks complete when some of the input couldn't be read.
 8. Memory grows with the groups, and never with the number of records.
-9. A refused input, or any other failure before the save, leaves a saved sketch as it was.
-10. A group's count and error are exactly what its records alone would give, with the same secret and order. The total is exactly what it would be without `--by`.
-11. With `--ignore-case`, keys that differ only in the case of A to Z count as one, in the total and in each group. No others are merged by it.
-12. `--ignore-case` never changes a group's name, or which records are skipped.
-13. A log that has only grown is never refused as changed.
+9. A group's count and error are exactly what its records alone would give, with the same secret and order. The total is exactly what it would be without `--by`.
+10. With `--ignore-case`, keys that differ only in the case of A to Z count as one, in the total and in each group. No others are merged by it.
+11. `--ignore-case` never changes a group's name, or which records are skipped.
+12. A log that has only grown is never refused as changed, unless an append stalls for more than 3 s between setting the log's time and its size. That counts as a rewrite, and so does `touch`.
 
 ## Other rules
 - It's the rank that's capped at the width, so with `w` remaining bits a rank is at most `w`.

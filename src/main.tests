@@ -986,3 +986,69 @@ test "so it is in tsv, where it makes no group either" with scenarios {
       == CommandResult { ..grouped(2, ["de\t1", "it\t1"], warning), exit_code: 1 }
   })
 }
+
+test "JSON whose lines all end with CR alone is refused" with scenarios {
+  input = `{"id":"ann"}` + "\r" + `{"id":"bob"}` + "\r"
+  with_tool(() => {
+    expect run_command("-p 24 --format jsonl -f id -", input)
+      == refused("-: its lines end with CR alone, so change that to LF first")
+  })
+}
+
+test "a CR may be inside a JSON record, but a line that has two records is malformed"
+    with scenarios {
+  input = "\{\"id\":\r\"ann\"}\n\{\"id\":\"bob\"}\r\n\{\"id\":\"cy\"}\r\{\"id\":\"dee\"}\n"
+  warning = "uniques: -: skipped 1 malformed line, starting at line 3\n"
+  with_tool(() => {
+    expect run_command("-p 24 --format jsonl -f id -", input)
+      == CommandResult { ..counted(2, warning), exit_code: 1 }
+  })
+}
+
+test "a compressed file is refused even after a hole" with scenarios {
+  with_tool(() => {
+    write_file("old.zip", "{nuls(8)}PK\u{3}\u{4}bob\n")
+    expect run_command("-p 24 -f 1 monday old.zip")
+      == refused("old.zip: it's compressed, so unpack it first")
+  })
+}
+
+test "a byte-order mark inside a CSV cell stays in its group's name" with scenarios {
+  input = "\u{feff}id,note\n\u{feff}ann,\"a\n\u{feff}b\"\n\u{feff}\nann,x\n"
+  with_tool(() => {
+    expect run_command("-p 20 --format csv -f id --by note -", input)
+      == grouped(1, ["a\\x0a\u{feff}b\t1", "x\t1"])
+  })
+}
+
+test "a sketch that ignores case and has no groups refuses --by, and isn't taken for a log"
+    with scenarios {
+  with_tool(() => {
+    write_file("a.log", "Ann\nann\nBob\n")
+    expect run_command("-p 24 -f 1 --ignore-case --save s a.log") == counted(2)
+    expect run_command("-f 1 --by 1 --resume s tuesday")
+      == refused("the sketch was saved without groups, so leave out --by")
+    expect run_command("-f 1 --resume s tuesday s")
+      == refused("s: it's a saved sketch, and not a log")
+    expect run_command("--resume s") == counted(2)
+  })
+}
+
+// An earlier version saved this for the keys 1 to 40, at precision 4, in the groups "odd" and
+// "even", with a prefix of 3.
+const grouped_in_hex = "756e697175657320736b6574636820776974682067726f7570730a"
+  + "83af5d06642d96c1a6ba03a203df3047bca3d2436f6464826ebd45e4e21727987dde4d2640e23bbc9e5d2a8a3540"
+  + "500201000001000103010403010302030243657665826ebd45e4e2bd94307966fb1040e2355bea1eb3302e405000"
+  + "000200070101030100000301000103846d0fe09647bca3d25091732df166c45a000ad23dfc140e614704826ebd45"
+  + "e4e2b93cde95ac184540e2fc8d1a5334b2444050020102000701010301040303030203034541ccd2"
+
+test "an earlier sketch with groups still knows its keys, and is saved in the same bytes"
+    with scenarios {
+  input = List.filled_by(20, pair => "{2 * pair + 1} odd\n{2 * pair + 2} even\n").join("")
+  with_tool(() => {
+    write_file("s", codec.from_hex(grouped_in_hex) else panic("it's hex"))
+    expect run_command("-f 1 --by 2 --resume s -", input)
+      == CommandResult { stdout: "count: 41\nstandard error: 6.5\neve\t15\t2.1\nodd\t22\t3.3\n" }
+    expect read_file_bytes("s") == codec.from_hex(grouped_in_hex)
+  })
+}

@@ -3,9 +3,11 @@ import cores
 import io
 import ./key_case { KeyCase }
 import ./log_file
-import ./logs { Fields, Summary }
+import ./logs { Fields }
+import ./outcomes { Summary }
 import ./sketch { Secret }
 import ./tally { Grouping, Tally, TooManyGroups }
+import ./unusable { Unusable }
 
 // A log with no path is standard input.
 pub data Input { name: Text, path: Path?, first_mark: log_file.Mark? }
@@ -14,7 +16,7 @@ pub fn Input.new(name: Str, path: Path?) -> Input {
   Input { name, path, first_mark: log_file.first_mark(path) }
 }
 
-pub data UnusableInput { name: Text, reason: logs.Unusable }
+pub data UnusableInput { name: Text, reason: Unusable }
 
 locked port Shared = Locked { feed, snapshot }
 
@@ -124,7 +126,7 @@ fn feed_log(
   var batch = Batch {}
   summary = log_file.each_key(input.path, input.first_mark, fields, (key, value) => {
     batch.add(key_case.hash(secret, key), grouping.name_for(value))
-  }) catch logs.Unusable(reason) {
+  }) catch Unusable(reason) {
     fail UnusableInput { name: input.name, reason }
   }
 

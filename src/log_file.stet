@@ -3,7 +3,9 @@
 import crc
 import io
 import tasks
-import ./logs { Fields, Summary, Unusable }
+import ./logs { Fields }
+import ./outcomes { Summary }
+import ./unusable { Unusable }
 
 // What a log's file was like at one moment. The checksum is of both its ends.
 pub type Mark { stat: io.Stat, checksum: u64 }

@@ -1,7 +1,10 @@
 import codec
 import csv
+import json
 import system { FakeDisk, FakeStdin }
 import ./csv_model
+import ./outcomes { Skipped }
+import ./saving
 
 with Fs, Disk, FileInfo, FileControl = FakeDisk.new()
 

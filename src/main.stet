@@ -3,7 +3,8 @@ import cli
 import cores
 import io
 import ./feeding { Input }
-import ./logs { Fields, Skipped }
+import ./logs { Fields }
+import ./outcomes { Skipped, Summary }
 import ./report
 import ./sketch { Secret, Sketch }
 import ./sketch_file { SketchFile }
@@ -183,7 +184,7 @@ fn mark_inputs(files: [cli.FileOrDash]) -> List<Input> {
   inputs
 }
 
-spec fn has_malformed_line(summaries: [logs.Summary]) -> Bool {
+spec fn has_malformed_line(summaries: [Summary]) -> Bool {
   any summary in summaries { summary.malformed.lines > 0 }
 }
 

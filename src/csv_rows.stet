@@ -2,13 +2,15 @@
 // lines, and a stray quote looks like the start of one until it turns out to be wrong.
 import csv
 import system
-import ./logs { without_marks }
+import ./lines { without_marks }
+
+pub const max_row_lines = 10_000
 
 // A malformed row has no cells.
 pub data Row { cells: [Text]?, first_line: Int, last_line: Int }
 
 pub type Rows {
-  max_row_lines: Int,
+  max_lines: Int,
   parser: csv.LineReader,
   width: Int? = none,  // how many cells the first row had
   line_number: Int = 0,
@@ -17,7 +19,7 @@ pub type Rows {
   waiting: List<List<u8>> = [],  // the lines to read again, with the next one last
 }
 
-pub fn Rows.new(max_row_lines: Int) -> Rows { Rows { max_row_lines, parser: new_parser(none) } }
+pub fn Rows.new(max_lines: Int) -> Rows { Rows { max_lines, parser: new_parser(none) } }
 
 fn new_parser(width: Int?) -> csv.LineReader {
   var parser = csv.line_reader(',')
@@ -61,7 +63,7 @@ fn Rows.read_line<E>(edit self, line: [u8], handle: fn(Row) fails E) {
   }
 
   match @parser.add_line(text) {
-    :need_input => if @line_number - @row_start + 1 >= @max_row_lines { @give_up_row(handle) }
+    :need_input => if @line_number - @row_start + 1 >= @max_lines { @give_up_row(handle) }
     :invalid(:bare_quote | :text_after_quote) => @give_up_row(handle)
     :invalid(_) => handle(Row { cells: none, first_line: @row_start, last_line: @line_number })
     :row => {

@@ -50,3 +50,10 @@ inline fn without_ending(line: [u8]) -> [u8] {
   unended = line.strip_suffix("\n") else return line
   unended.strip_suffix("\r") else unended
 }
+
+// Logs that were joined, as by zcat, have each one's byte-order mark at the start of a line.
+pub fn without_marks(line: [u8]) -> [u8] {
+  var rest = line
+  while rest.strip_prefix("\u{feff}") is some(after) { rest = after }
+  rest
+}

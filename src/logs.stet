@@ -1,7 +1,7 @@
 // Finds the keys in a log file. Only one record is in memory at a time, or in CSV, the lines that
 // may turn out to be one.
 import io
-import ./csv_rows { Row, Rows }
+import ./csv_records { Wanted }
 import ./json_members
 import ./lines
 import ./log_start
@@ -44,7 +44,7 @@ pub fn each_key<E>(
     })
     :json_member(key, by) =>
       each_record(input, check, line => json_members.pass_on_members(line, key, by, found))
-    :csv_column(key, by) => each_csv_key(input, Wanted { key, by }, found, check)
+    :csv_column(key, by) => csv_records.read(input, Wanted { key, by }, found, check)
   }
 }
 
@@ -68,84 +68,10 @@ fn each_record<E>(
   lines.for_each(input, check, line => {
     line_number += 1
     is_one_line_with_cr = line_number == 1 and line.has('\r')
-    record = without_marks(line)
+    record = lines.without_marks(line)
     if not record.trim().is_empty() { summary.note(handle(record), line_number) }
   })
 
   if is_one_line_with_cr { fail Unusable.cr_endings }
-  summary
-}
-
-// Logs that were joined, as by zcat, have each one's byte-order mark at the start of a line.
-pub fn without_marks(line: [u8]) -> [u8] {
-  var rest = line
-  while rest.strip_prefix("\u{feff}") is some(after) { rest = after }
-  rest
-}
-
-const max_row_lines = 10_000
-
-// The names of the columns that hold the key and the group.
-data Wanted { key: Str, by: Str? }
-
-// The names are sorted, and the columns are where the latest header has the key and the group.
-type Header { names: List<Text>, column: Size, group_column: Int? }
-
-fn Header.new(cells: [Text], wanted: Wanted) -> Header {
-  named = cells.filter(cell => not cell.is_empty())
-  if Set.of(named).size < named.size { fail Unusable.bad_header }
-  column = cells.find_where(cell => cell == wanted.key) else fail Unusable.no_such_column
-  group_column =
-    wanted.by.map(name => cells.find_where(cell => cell == name) else fail Unusable.no_group_column)
-
-  Header { names: cells.sorted(), column, group_column }
-}
-
-// Files that were joined each have a header, whose names may be in another order. The first test
-// spares nearly every row the sort.
-fn Header.is_repeated_by(self, cells: [Text]) -> Bool {
-  @names.has(cells[@column]) and cells.sorted() == @names
-}
-
-fn read_row<E>(
-  row: Row,
-  wanted: Wanted,
-  edit header: Header?,
-  edit summary: Summary,
-  found: fn([u8], [u8]) fails E,
-) {
-  current = header else {
-    header = Header.new(row.cells else fail Unusable.bad_header, wanted)
-    return
-  }
-
-  if row.cells is some(cells) and current.is_repeated_by(cells) {
-    header = Header.new(cells, wanted)
-    return
-  }
-
-  outcome = if row.cells is some(cells) {
-    pass_on(cells[current.column], current.group_column.map(column => cells[column].bytes), found)
-  } else {
-    Outcome.malformed
-  }
-
-  for number in row.first_line..=row.last_line { summary.note(outcome, number) }
-}
-
-fn each_csv_key<E>(
-  take input: io.Reader,
-  wanted: Wanted,
-  found: fn([u8], [u8]) fails E,
-  check: fn() fails Unusable | io.Error,
-  max_lines: Int = max_row_lines,
-) -> Summary {
-  var rows = Rows.new(max_lines), header: Header? = none, summary = Summary {}
-  lines.for_each(
-    input,
-    check,
-    line => rows.add_line(line, row => read_row(row, wanted, edit header, edit summary, found)),
-  )
-  rows.finish(row => read_row(row, wanted, edit header, edit summary, found))
   summary
 }

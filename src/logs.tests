@@ -396,7 +396,7 @@ fn check_against_model(texts: [Text], max_lines: Int) {
   lines = texts.map(text => text.bytes.replace("%", [0xff]))
   io.save("log", concat(["k,n\r\n", lines.flat_map(line => concat([line, "\r\n"]))]))
   var keys = List<Text>()
-  summary = each_csv_key(
+  summary = csv_records.read(
     io.reader("log"),
     Wanted { key: "k", by: none },
     (key, _) => keys.push(key.utf8_lossy()),

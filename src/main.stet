@@ -2,6 +2,7 @@
 import cli
 import cores
 import io
+import ./columns { Column }
 import ./feeding { Input }
 import ./logs { Fields }
 import ./outcomes { Skipped, Summary }
@@ -76,8 +77,8 @@ fn parse_fields(format: Format, key: Str, by: Text?) -> Fields {
   }
 }
 
-fn parse_column(option: Str, field: Str) -> logs.Column {
-  if field.to_int() is some(number) and logs.Column.of(number) is some(column) { return column }
+fn parse_column(option: Str, field: Str) -> Column {
+  if field.to_int() is some(number) and Column.of(number) is some(column) { return column }
   fail Refusal { message: "in this --format, {option} has to be a column number, counting from 1" }
 }
 

@@ -1,7 +1,6 @@
 // Finds the key and the group in each row of CSV, by the names in the latest header.
-import io
 import ./csv_rows { Row, Rows }
-import ./lines
+import ./lines { Lines }
 import ./outcomes { Outcome, Summary, pass_on }
 import ./unusable { Unusable }
 
@@ -55,17 +54,14 @@ fn read_row<E>(
 
 // Reads a log in CSV. Every line of a row that's skipped is counted.
 pub fn read<E>(
-  take input: io.Reader,
+  take lines: Lines,
   wanted: Wanted,
   found: fn([u8], [u8]) fails E,
-  check: fn() fails Unusable | io.Error,
   max_lines: Int = csv_rows.max_row_lines,
 ) -> Summary {
   var rows = Rows.new(max_lines), header: Header? = none, summary = Summary {}
   lines.for_each(
-    input,
-    check,
-    line => rows.add_line(line, row => read_row(row, wanted, edit header, edit summary, found)),
+    line => rows.add_line(line, row => read_row(row, wanted, edit header, edit summary, found))
   )
   rows.finish(row => read_row(row, wanted, edit header, edit summary, found))
   summary

@@ -2,7 +2,7 @@
 import cores
 import io
 import ./key_case { KeyCase }
-import ./log_file
+import ./changes { Changed }
 import ./logs { Fields }
 import ./outcomes { Summary }
 import ./sketch { Secret }
@@ -10,13 +10,13 @@ import ./tally { Grouping, Tally, TooManyGroups }
 import ./unusable { Unusable }
 
 // A log with no path is standard input.
-pub data Input { name: Text, path: Path?, first_mark: log_file.Mark? }
+pub data Input { name: Text, path: Path?, first_mark: changes.Mark? }
 
 pub fn Input.new(name: Str, path: Path?) -> Input {
-  Input { name, path, first_mark: log_file.first_mark(path) }
+  Input { name, path, first_mark: changes.first_mark(path) }
 }
 
-pub data UnusableInput { name: Text, reason: Unusable }
+pub data RefusedInput { name: Text, reason: Text }
 
 locked port Shared = Locked { feed, snapshot }
 
@@ -115,7 +115,7 @@ fn feed_log(
 
   // It reads this log, and reports the lines that were skipped there.
   claim if succeeds {
-    any log_file.each_key(path, first, used, _) returned found {
+    any logs.read(path, first, used, _) returned found {
       identical(path, input.path)
         and first == input.first_mark
         and used == fields
@@ -124,10 +124,14 @@ fn feed_log(
   }
 
   var batch = Batch {}
-  summary = log_file.each_key(input.path, input.first_mark, fields, (key, value) => {
+  summary = logs.read(input.path, input.first_mark, fields, (key, value) => {
     batch.add(key_case.hash(secret, key), grouping.name_for(value))
-  }) catch Unusable(reason) {
-    fail UnusableInput { name: input.name, reason }
+  }) catch e {
+    match e {
+      Unusable(reason) => fail RefusedInput { name: input.name, reason: "{reason}" }
+      Changed(reason) => fail RefusedInput { name: input.name, reason: "{reason}" }
+      else => fail e
+    }
   }
 
   prove feed_batch never failed
@@ -144,7 +148,7 @@ pub fn feed_logs(take start: Tally, inputs: [Input], fields: Fields) -> (Tally, 
   claim before Grouping.name_for(used, _) { used == start.grouping }
   claim if succeeds { feed_log never failed and result.1.size == inputs.size }
   claim if succeeds {
-    log_file.each_key never failed and logs.each_key never failed and io.open never failed
+    logs.read never failed and logs.find_keys never failed and io.open never failed
   }
 
   // Each log is read, and has its own summary. The tally is taken only after that.

@@ -8,8 +8,7 @@
 //   `is_run_together`. JSON allows a CR inside a record, and its parser refuses a line of several.
 //
 // CSV needs neither, since a CR outside quotes makes its row invalid.
-import io
-import ./lines
+import ./lines { Lines, without_marks }
 import ./outcomes { Outcome, Summary }
 import ./unusable { Unusable }
 
@@ -20,16 +19,12 @@ fn is_all_run_together(line_count: Int, first_line_has_cr: Bool) -> Bool {
 inline fn is_run_together(line: [u8]) -> Bool { line.trim_end().has('\r') }
 
 // Passes each line that isn't blank to `handle`, and counts those that it skips.
-pub fn read<E>(
-  take input: io.Reader,
-  check: fn() fails Unusable | io.Error,
-  handle: fn([u8]) -> Outcome fails E,
-) -> Summary {
+pub fn read<E>(take lines: Lines, handle: fn([u8]) -> Outcome fails E) -> Summary {
   var summary = Summary {}, line_number = 0, first_line_has_cr = false
-  lines.for_each(input, check, line => {
+  lines.for_each(line => {
     line_number += 1
     if line_number == 1 { first_line_has_cr = line.has('\r') }
-    record = lines.without_marks(line)
+    record = without_marks(line)
     if not record.trim().is_empty() { summary.note(handle(record), line_number) }
   })
 
@@ -38,10 +33,6 @@ pub fn read<E>(
 }
 
 // Like `read`, but for `words` and `tsv`, which have no parser to notice lines that ran together.
-pub fn read_columns<E>(
-  take input: io.Reader,
-  check: fn() fails Unusable | io.Error,
-  handle: fn([u8]) -> Outcome fails E,
-) -> Summary {
-  read(input, check, line => if is_run_together(line) { :malformed } else { handle(line) })
+pub fn read_columns<E>(take lines: Lines, handle: fn([u8]) -> Outcome fails E) -> Summary {
+  read(lines, line => if is_run_together(line) { :malformed } else { handle(line) })
 }

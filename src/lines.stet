@@ -3,6 +3,12 @@
 // memory, so it has to be passed over before its line is gathered, which io.Reader.each_line can't
 // do.
 import io
+import ./changes { Watch }
+
+// The lines of a log that are still to be read.
+pub type Lines { input: io.Reader, watch: read Watch }
+
+pub fn Lines.new(take input: io.Reader, watch: Watch) -> Lines { Lines { input, watch } }
 
 // Passes over any NULs, and returns whether there's more input after them.
 pub inline fn skip_nuls(edit input: io.Reader) -> Bool {
@@ -16,31 +22,29 @@ pub inline fn skip_nuls(edit input: io.Reader) -> Bool {
 
 const long_line_size = 1 << 20
 
-// Passes on each line, without its hole and without its LF or CR LF. Emptying a log as it's read
-// can open a hole in the middle of a line, so `check` may fail before each read of a long one.
-pub fn for_each<E>(
-  take input: io.Reader,
-  check: fn() fails E | io.Error,
-  handle: fn([u8]) fails E | io.Error,
-) {
+// Passes on each line, without its hole and without its LF or CR LF.
+pub fn Lines.for_each<E>(take self, handle: fn([u8]) fails E) {
   claim if succeeds {
     (last io.Reader.fill returned buffered and buffered <= 0) and io.Reader.fill never failed
   }
 
+  var input = take @input
   while skip_nuls(edit input) {
-    size = fill_line(edit input, check)
+    size = fill_line(edit input, @watch)
     handle(without_ending(input.buffered()[..size]))
     input.skip(size)
   }
 }
 
 // Reads until the next line is buffered, and returns its size, with its ending.
-inline fn fill_line<E>(edit input: io.Reader, check: fn() fails E) -> Int {
+inline fn fill_line(edit input: io.Reader, watch: Watch) -> Int {
   var searched = 0
   while input.fill(searched + 1) > searched {
     if input.buffered()[searched..].find('\n') is some(at) { return searched + at + 1 }
     searched = input.buffered().size
-    if searched >= long_line_size { check() }
+
+    // Emptying a log as it's read can open a hole in the middle of a line, which would fill memory.
+    if searched >= long_line_size { watch.check() }
   }
 
   searched

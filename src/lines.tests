@@ -26,7 +26,7 @@ test "the lines are those that std finds once the holes are gone, however they a
   texts = reads.map(pieces => pieces.map(piece => piece.bytes).join(""))
   for index, text in texts.filter(text => text != "") { Stdin.after(1s * (index + 1), text) }
   var found = List<List<u8>>(), expected = List<List<u8>>()
-  for_each(io.stdin(), () => {}, line => found.push(copy line))
+  Lines.new(io.stdin(), :stream).for_each(line => found.push(copy line))
 
   io.save("log", without_holes(texts.join("")))
   io.reader("log").each_line(line => expected.push(copy line))

@@ -1,13 +1,14 @@
-// Finds the keys in a log file. Only one record is in memory at a time, or in CSV, the lines that
-// may turn out to be one.
+// Reads one log, in whichever format it has. Only one record is in memory at a time, or in CSV, the
+// lines that may turn out to be one.
 import io
+import ./changes { Changed, Mark, Watch }
 import ./columns { Column, pass_on_between_tabs, pass_on_words }
 import ./csv_records { Wanted }
 import ./json_members { pass_on_members }
 import ./line_records
+import ./lines { Lines }
 import ./log_start
 import ./outcomes { Summary }
-import ./unusable { Unusable }
 
 // Where each record has its key, and then its group, if the records are grouped.
 pub type Fields =
@@ -16,29 +17,60 @@ pub type Fields =
   | json_member(Text, Text?)
   | csv_column(Text, Text?)
 
-pub fn check_nothing() {}
-
 // Passes the key and the group of each record to `found`, in order. The group is empty if the
-// record has none. Blank lines aren't records. `check` is called as `lines.for_each` says.
-pub fn each_key<E>(
-  take input: io.Reader,
+// record has none. Blank lines aren't records. Fails if the log has changed since its first mark,
+// or changes meanwhile.
+pub fn read<E>(
+  path: Path?,
+  first: Mark?,
   fields: Fields,
   found: fn([u8], [u8]) fails E,
-  check: fn() fails Unusable | io.Error = check_nothing,
+) -> Summary {
+  // It reads this log, and reports the lines that were skipped there.
+  claim if succeeds {
+    (any changes.open(opened, earlier) returned _ { identical(opened, path) and earlier == first })
+      and (any find_keys(_, _, used, _) returned summary { used == fields and result == summary })
+  }
+
+  // A regular file has to pass a check after its last read.
+  claim if succeeds and first is not none {
+    after find_keys(_, _, _, _) returned _ { Mark.check returned _ }
+  }
+
+  claim if succeeds { find_keys never failed and io.open never failed }
+
+  (reader, watch) = changes.open(path, first)
+  summary = find_keys(reader, watch, fields, found) catch e {
+    // A reader says that it's busy when its file has become shorter.
+    if e is io.Error { reason: :busy, .. } and watch is not :stream { fail Changed {} }
+
+    // A change may be why the log was refused.
+    watch.check()
+    fail e
+  }
+
+  watch.check()
+  summary
+}
+
+fn find_keys<E>(
+  take reader: io.Reader,
+  watch: Watch,
+  fields: Fields,
+  found: fn([u8], [u8]) fails E,
 ) -> Summary {
   // It returns only if it read to the end of the input, and no read failed.
   claim if succeeds {
     (last io.Reader.fill returned buffered and buffered <= 0) and io.Reader.fill never failed
   }
 
-  log_start.check(edit input)
+  log_start.check(edit reader)
+  lines = Lines.new(reader, watch)
   match fields {
-    :word(key, by) =>
-      line_records.read_columns(input, check, line => pass_on_words(line, key, by, found))
+    :word(key, by) => line_records.read_columns(lines, line => pass_on_words(line, key, by, found))
     :between_tabs(key, by) =>
-      line_records.read_columns(input, check, line => pass_on_between_tabs(line, key, by, found))
-    :json_member(key, by) =>
-      line_records.read(input, check, line => pass_on_members(line, key, by, found))
-    :csv_column(key, by) => csv_records.read(input, Wanted { key, by }, found, check)
+      line_records.read_columns(lines, line => pass_on_between_tabs(line, key, by, found))
+    :json_member(key, by) => line_records.read(lines, line => pass_on_members(line, key, by, found))
+    :csv_column(key, by) => csv_records.read(lines, Wanted { key, by }, found)
   }
 }

@@ -5,13 +5,14 @@ import system { FakeDisk, FakeStdin }
 import ./csv_model
 import ./outcomes { Skipped }
 import ./saving
+import ./unusable { Unusable }
 
 with Fs, Disk, FileInfo, FileControl = FakeDisk.new()
 
 fn scan(contents: [u8], field: Fields) -> (List<Text>, Summary) {
   io.save("log", contents)
   var keys = List<Text>()
-  summary = each_key(io.reader("log"), field, (key, _) => keys.push(key.utf8_lossy()))
+  summary = find_keys(io.reader("log"), :stream, field, (key, _) => keys.push(key.utf8_lossy()))
   (keys, summary)
 }
 
@@ -121,7 +122,7 @@ test "a refused start is noticed even if a pipe delivers it a byte at a time"
   )
 
   for at, byte in start { Stdin.after(1s * (at + 1), [byte]) }
-  expect each_key(io.stdin(), :word(1, none), (_, _) => {}) fails Unusable(found)
+  expect find_keys(io.stdin(), :stream, :word(1, none), (_, _) => {}) fails Unusable(found)
     and found == reason
 }
 
@@ -130,7 +131,10 @@ test "a read that fails partway is a failure, in every format" with Stdin = Fake
   var input = io.stdin()
   _ = input.fill(100)
   Stdin.read_into.answer_next(:failed(:denied))
-  expect each_key(input, each(every_format), (_, _) => {}) fails io.Error { reason: :denied, .. }
+  expect find_keys(input, :stream, each(every_format), (_, _) => {}) fails io.Error {
+    reason: :denied,
+    ..,
+  }
 }
 
 test "a log that only resembles a refused start is read" {
@@ -233,7 +237,7 @@ test "no damage to CSV loses every key without a report" (pieces: List<Piece>) {
 fn keys_as_bytes(contents: [u8], field: Fields) -> List<List<u8>> {
   io.save("log", contents)
   var keys = List<List<u8>>()
-  _ = each_key(io.reader("log"), field, (key, _) => keys.push(copy key))
+  _ = find_keys(io.reader("log"), :stream, field, (key, _) => keys.push(copy key))
   keys
 }
 
@@ -397,10 +401,9 @@ fn check_against_model(texts: [Text], max_lines: Int) {
   io.save("log", concat(["k,n\r\n", lines.flat_map(line => concat([line, "\r\n"]))]))
   var keys = List<Text>()
   summary = csv_records.read(
-    io.reader("log"),
+    Lines.new(io.reader("log"), :stream),
     Wanted { key: "k", by: none },
     (key, _) => keys.push(key.utf8_lossy()),
-    check_nothing,
     max_lines,
   )
 
@@ -499,7 +502,7 @@ test "a hole is dropped even if a pipe delivers it a byte at a time"
     with Stdin = FakeStdin.new([]) {
   for at, byte in concat([nuls(40), "ann\n"]) { Stdin.after(1s * (at + 1), [byte]) }
   var keys = List<Text>()
-  _ = each_key(io.stdin(), :word(1, none), (key, _) => keys.push(key.utf8_lossy()))
+  _ = find_keys(io.stdin(), :stream, :word(1, none), (key, _) => keys.push(key.utf8_lossy()))
   expect keys == ["ann"]
 }
 
@@ -544,7 +547,9 @@ test "an input is refused just if its first 4,096 bytes have a NUL, however they
   Stdin.after(1s, log[first_read..])
 
   var keys = 0
-  _ = each_key(io.stdin(), each(every_format), (_, _) => { keys += 1 }) catch Unusable(reason) {
+  _ = find_keys(io.stdin(), :stream, each(every_format), (_, _) => {
+    keys += 1
+  }) catch Unusable(reason) {
     expect at < 4096 and keys == 0 and "{reason}".contains("binary")
     return
   }
@@ -606,8 +611,9 @@ test "however its endings are mixed, a log gives no false key, and loses none wi
 fn scan_groups(contents: [u8], fields: Fields) -> (List<Text>, Summary) {
   io.save("log", contents)
   var records = List<Text>()
-  summary = each_key(
+  summary = find_keys(
     io.reader("log"),
+    :stream,
     fields,
     (key, group) => records.push("{key.utf8_lossy()}/{group.utf8_lossy()}"),
   )

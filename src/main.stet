@@ -282,7 +282,7 @@ fn main() -> u8 {
       Refusal(refusal) => refusal.message
       tally.TooManyGroups(full) =>
         "there are more than {full.limit} groups, which is the limit at this precision"
-      feeding.UnusableInput(input) => "{input.name}: {input.reason}"
+      feeding.RefusedInput(input) => "{input.name}: {input.reason}"
       sketch_file.Error(file) => "{file.name}: {sketch_file.describe(file.problem)}"
       io.Error(failure) => failure.unquoted()
     })

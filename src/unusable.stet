@@ -9,7 +9,6 @@ pub type Unusable =
   | bad_header
   | no_such_column
   | no_group_column
-  | changed
 
 pub Unusable is Shown {
   fn text(self) -> LogLine {
@@ -22,7 +21,6 @@ pub Unusable is Shown {
       :bad_header => "its header isn't valid CSV, or repeats a name"
       :no_such_column => "its header doesn't have that field"
       :no_group_column => "its header doesn't have that field for --by"
-      :changed => "it changed during the run, so run this again"
     }
   }
 }

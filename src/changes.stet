@@ -3,9 +3,12 @@
 import crc
 import io
 import tasks
-import ./logs { Fields }
-import ./outcomes { Summary }
-import ./unusable { Unusable }
+
+pub data Changed {}
+
+pub Changed is Shown {
+  fn text(self) -> LogLine { "it changed during the run, so run this again" }
+}
 
 // What a log's file was like at one moment. The checksum is of both its ends.
 pub type Mark { stat: io.Stat, checksum: u64 }
@@ -62,15 +65,15 @@ fn Mark.check(self, file: io.File) {
     now = file.stat()
   }
 
-  if now.size < @stat.size or @is_rewritten_at_same_size(now) { fail Unusable.changed }
-  if checksum_of_ends(file, @stat.size) != @checksum { fail Unusable.changed }
+  if now.size < @stat.size or @is_rewritten_at_same_size(now) { fail Changed {} }
+  if checksum_of_ends(file, @stat.size) != @checksum { fail Changed {} }
 }
 
 // A log's open file, and what that was like when its reading began.
-type Watch = regular(io.File, Mark) | stream
+pub type Watch = regular(io.File, Mark) | stream
 
 // Fails if the name leads to another file than at the first mark, or that file has changed.
-fn open(path: Path?, first: Mark?) -> (io.Reader, Watch) {
+pub fn open(path: Path?, first: Mark?) -> (io.Reader, Watch) {
   claim if succeeds {
     if path is some(wanted) {
       result.0.name == wanted.display() and any io.open(opened) returned _ { opened == wanted }
@@ -89,7 +92,7 @@ fn open(path: Path?, first: Mark?) -> (io.Reader, Watch) {
   if path is none and first is none { return (io.stdin(), :stream) }
   named = path_to_mark(path)
   file = io.open(named) catch e {
-    if first is some(earlier) and not earlier.is_of(io.stat(named)) { fail Unusable.changed }
+    if first is some(earlier) and not earlier.is_of(io.stat(named)) { fail Changed {} }
     fail e
   }
 
@@ -100,47 +103,10 @@ fn open(path: Path?, first: Mark?) -> (io.Reader, Watch) {
       earlier.check(file)
       (if path is none { io.stdin() } else { file.reader() }, :regular(file, mark))
     }
-    else => fail Unusable.changed
+    else => fail Changed {}
   }
 }
 
-fn Watch.check(self) {
+pub fn Watch.check(self) {
   if self is :regular(file, mark) { mark.check(file) }
-}
-
-// Like `logs.each_key`, but fails if the log has changed since its first mark, or changes
-// meanwhile.
-pub fn each_key<E>(
-  path: Path?,
-  first: Mark?,
-  fields: Fields,
-  found: fn([u8], [u8]) fails E,
-) -> Summary {
-  // It reads this log, and reports the lines that were skipped there.
-  claim if succeeds {
-    (any open(opened, earlier) returned _ { identical(opened, path) and earlier == first })
-      and (any logs.each_key(_, used, _, _) returned summary {
-        used == fields and result == summary
-      })
-  }
-
-  // A regular file has to pass a check after its last read.
-  claim if succeeds and first is not none {
-    after logs.each_key(_, _, _, _) returned _ { Mark.check returned _ }
-  }
-
-  claim if succeeds { logs.each_key never failed and io.open never failed }
-
-  (input, watch) = open(path, first)
-  summary = logs.each_key(input, fields, found, () => watch.check()) catch e {
-    // A reader says that it's busy when its file has become shorter.
-    if e is io.Error { reason: :busy, .. } and watch is not :stream { fail Unusable.changed }
-
-    // A change may be why the log was refused.
-    watch.check()
-    fail e
-  }
-
-  watch.check()
-  summary
 }

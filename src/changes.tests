@@ -1,6 +1,7 @@
 import file_details
 import sim
 import system { FakeDisk, FileTime }
+import ./logs
 
 with Fs, Disk, FileInfo, FileControl = FakeDisk.new()
 
@@ -9,7 +10,7 @@ const log = "ann\n".repeat(5000)
 // Reads the file "log", and calls `disturb` at its first key. Returns how many keys there were.
 fn count_keys(disturb: fn() fails io.Error) -> Int {
   var keys = 0
-  _ = each_key("log", first_mark("log"), :word(1, none), (_, _) => {
+  _ = logs.read("log", first_mark("log"), :word(1, none), (_, _) => {
     if keys == 0 { disturb() }
     keys += 1
   })
@@ -36,7 +37,7 @@ test "a change to any byte of either end is noticed, though the log grows too" {
     file = io.open_to_write("log")
     file.write_at(at, "x")
     file.add("bob\n")
-  }) fails Unusable.changed
+  }) fails Changed {}
 }
 
 // The logger doesn't append, so it writes on at its old offset.
@@ -49,7 +50,7 @@ fn empty_in_place(offset: Size) {
 test "a log that already has a hole is refused if it's emptied again" {
   holed = "\0".repeat(10_000) + log
   io.save("log", holed)
-  expect count_keys(() => empty_in_place(holed.size)) fails Unusable.changed
+  expect count_keys(() => empty_in_place(holed.size)) fails Changed {}
 }
 
 fn set_time(seconds: Int) {
@@ -62,7 +63,7 @@ test "a rewrite is noticed even if it keeps the log's size and time" {
   expect count_keys(() => {
     io.open_to_write("log").write_at(0, log.replace("ann", "bob"))
     set_time(9)
-  }) fails Unusable.changed
+  }) fails Changed {}
 }
 
 test "an append that has set the log's time, but not yet its size, isn't taken for a rewrite" {
@@ -85,10 +86,10 @@ test "a hole that opens in the middle of a line isn't gathered into memory" {
   long_log = "ann-12\n".repeat(500_000)
   io.save("log", long_log)
   var longest = 0
-  expect each_key("log", first_mark("log"), :word(1, none), (key, _) => {
+  expect logs.read("log", first_mark("log"), :word(1, none), (key, _) => {
     if longest == 0 { empty_in_place(long_log.size) }
     longest = max(longest, key.size)
-  }) fails Unusable.changed
+  }) fails Changed {}
 
   expect longest == "ann-12".size
 }
@@ -97,10 +98,13 @@ test "a log that can't be opened at its turn has changed only if it's another fi
   io.save("log", log)
   first = first_mark("log")
   file_details.chmod("log", 0)
-  expect each_key("log", first, :word(1, none), (_, _) => {}) fails io.Error { reason: :denied, .. }
+  expect logs.read("log", first, :word(1, none), (_, _) => {}) fails io.Error {
+    reason: :denied,
+    ..,
+  }
 
   io.rename("log", "log.1")
   io.save("log", log)
   file_details.chmod("log", 0)
-  expect each_key("log", first, :word(1, none), (_, _) => {}) fails Unusable.changed
+  expect logs.read("log", first, :word(1, none), (_, _) => {}) fails Changed {}
 }

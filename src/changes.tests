@@ -1,6 +1,7 @@
 import file_details
 import sim
 import system { FakeDisk, FileTime }
+import ./inputs { Input }
 import ./logs
 
 with Fs, Disk, FileInfo, FileControl = FakeDisk.new()
@@ -10,7 +11,7 @@ const log = "ann\n".repeat(5000)
 // Reads the file "log", and calls `disturb` at its first key. Returns how many keys there were.
 fn count_keys(disturb: fn() fails io.Error) -> Int {
   var keys = 0
-  _ = logs.read("log", first_mark("log"), :word(1, none), (_, _) => {
+  _ = logs.read(Input.inspect("log", "log"), :word(1, none), (_, _) => {
     if keys == 0 { disturb() }
     keys += 1
   })
@@ -86,7 +87,7 @@ test "a hole that opens in the middle of a line isn't gathered into memory" {
   long_log = "ann-12\n".repeat(500_000)
   io.save("log", long_log)
   var longest = 0
-  expect logs.read("log", first_mark("log"), :word(1, none), (key, _) => {
+  expect logs.read(Input.inspect("log", "log"), :word(1, none), (key, _) => {
     if longest == 0 { empty_in_place(long_log.size) }
     longest = max(longest, key.size)
   }) fails Changed {}
@@ -96,15 +97,12 @@ test "a hole that opens in the middle of a line isn't gathered into memory" {
 
 test "a log that can't be opened at its turn has changed only if it's another file" {
   io.save("log", log)
-  first = first_mark("log")
+  input = Input.inspect("log", "log")
   file_details.chmod("log", 0)
-  expect logs.read("log", first, :word(1, none), (_, _) => {}) fails io.Error {
-    reason: :denied,
-    ..,
-  }
+  expect logs.read(input, :word(1, none), (_, _) => {}) fails io.Error { reason: :denied, .. }
 
   io.rename("log", "log.1")
   io.save("log", log)
   file_details.chmod("log", 0)
-  expect logs.read("log", first, :word(1, none), (_, _) => {}) fails Changed {}
+  expect logs.read(input, :word(1, none), (_, _) => {}) fails Changed {}
 }

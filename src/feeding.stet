@@ -3,20 +3,12 @@ import cores
 import io
 import ./key_case { KeyCase }
 import ./changes { Changed }
+import ./inputs { Input }
 import ./logs { Fields }
 import ./outcomes { Summary }
 import ./sketch { Secret }
 import ./tally { Grouping, Tally, TooManyGroups }
 import ./unusable { Unusable }
-
-// A log with no path is standard input.
-pub data Input { name: Text, path: Path?, first_mark: changes.Mark? }
-
-pub fn Input.new(name: Str, path: Path?) -> Input {
-  Input { name, path, first_mark: changes.first_mark(path) }
-}
-
-pub data RefusedInput { name: Text, reason: Text }
 
 locked port Shared = Locked { feed, snapshot }
 
@@ -115,21 +107,18 @@ fn feed_log(
 
   // It reads this log, and reports the lines that were skipped there.
   claim if succeeds {
-    any logs.read(path, first, used, _) returned found {
-      identical(path, input.path)
-        and first == input.first_mark
-        and used == fields
-        and result == found
+    any logs.read(log, used, _) returned found {
+      identical(log, input) and used == fields and result == found
     }
   }
 
   var batch = Batch {}
-  summary = logs.read(input.path, input.first_mark, fields, (key, value) => {
+  summary = logs.read(input, fields, (key, value) => {
     batch.add(key_case.hash(secret, key), grouping.name_for(value))
   }) catch e {
     match e {
-      Unusable(reason) => fail RefusedInput { name: input.name, reason: "{reason}" }
-      Changed(reason) => fail RefusedInput { name: input.name, reason: "{reason}" }
+      Unusable(reason) => fail input.refusal("{reason}")
+      Changed(reason) => fail input.refusal("{reason}")
       else => fail e
     }
   }

@@ -92,7 +92,7 @@ fn save_log(from: Int, to: Int) -> Input {
   var text = ""
   for key in from..to { text.add("{key}\n") }
   io.save("./{name}", text)
-  Input.new(name, "./{name}")
+  Input.inspect(name, "./{name}")
 }
 
 fn feed_in_order(to: Int) -> Sketch {
@@ -112,7 +112,7 @@ test "full batches are fed before their log ends" with Stdin = FakeStdin.new([])
   Stdin.after(1h, "0\n")
   with Shared = Locked { tally: empty(12) } {
     (_, meanwhile) = tasks.all(
-      () => feed_log(Input.new("-", none), :word(1, none), secret, :exact, :ungrouped),
+      () => feed_log(Input.inspect("-", none), :word(1, none), secret, :exact, :ungrouped),
       () => {
         _ = tasks.sleep(1m)
         Shared.snapshot()
@@ -152,7 +152,7 @@ test "a read that fails never leaves a count of part of the input" {
 // Saves a log of these keys, each in the group that's named by its last digit and this padding.
 fn save_grouped_log(name: Str, keys: [Int], padding: Str = "") -> Input {
   io.save("./{name}", keys.map(key => "{key} {key % 10}{padding}\n").join(""))
-  Input.new(name, "./{name}")
+  Input.inspect(name, "./{name}")
 }
 
 test "a group is exactly what its records alone give, and the total is as it is without groups" {
@@ -204,7 +204,7 @@ data Visit { key: List<Piece>, page: Piece }
 fn save_visits(name: Str, visits: [Visit], spelling: fn(Piece) -> Text) -> Input {
   lines = visits.map(visit => "{visit.page.typed}\t{visit.key.map(spelling).join("")}\n")
   io.save("./{name}", lines.join(""))
-  Input.new(name, "./{name}")
+  Input.inspect(name, "./{name}")
 }
 
 fn empty_ignoring_case(precision: slot.Precision) -> Tally {
@@ -225,7 +225,7 @@ test "ignoring case gives what lowering just the keys would, and skips the same 
 test "threads that each have their own spelling of a key count it once" {
   inputs = ["Ann", "ann", "ANN"].map(key => {
     io.save("./{key}", "{key} /Home\n{key} /home\n")
-    Input.new(key, "./{key}")
+    Input.inspect(key, "./{key}")
   })
 
   simulate(only: [], () => {

@@ -4,6 +4,7 @@ import io
 import ./changes { Changed, Mark, Watch }
 import ./columns { Column, pass_on_between_tabs, pass_on_words }
 import ./csv_records { Wanted }
+import ./inputs { Input }
 import ./json_members { pass_on_members }
 import ./line_records
 import ./lines { Lines }
@@ -18,28 +19,23 @@ pub type Fields =
   | csv_column(Text, Text?)
 
 // Passes the key and the group of each record to `found`, in order. The group is empty if the
-// record has none. Blank lines aren't records. Fails if the log has changed since its first mark,
+// record has none. Blank lines aren't records. Fails if the log has changed since the run began,
 // or changes meanwhile.
-pub fn read<E>(
-  path: Path?,
-  first: Mark?,
-  fields: Fields,
-  found: fn([u8], [u8]) fails E,
-) -> Summary {
+pub fn read<E>(input: Input, fields: Fields, found: fn([u8], [u8]) fails E) -> Summary {
   // It reads this log, and reports the lines that were skipped there.
   claim if succeeds {
-    (any changes.open(opened, earlier) returned _ { identical(opened, path) and earlier == first })
+    (any Input.open(opened) returned _ { identical(opened, input) })
       and (any find_keys(_, _, used, _) returned summary { used == fields and result == summary })
   }
 
   // A regular file has to pass a check after its last read.
-  claim if succeeds and first is not none {
+  claim if succeeds and input.at_start is :file(_) {
     after find_keys(_, _, _, _) returned _ { Mark.check returned _ }
   }
 
   claim if succeeds { find_keys never failed and io.open never failed }
 
-  (reader, watch) = changes.open(path, first)
+  (reader, watch) = input.open()
   summary = find_keys(reader, watch, fields, found) catch e {
     // A reader says that it's busy when its file has become shorter.
     if e is io.Error { reason: :busy, .. } and watch is not :stream { fail Changed {} }

@@ -3,7 +3,8 @@ import cli
 import cores
 import io
 import ./columns { Column }
-import ./feeding { Input }
+import ./feeding
+import ./inputs { Input, RefusedInput, are_named, inspect_inputs }
 import ./logs { Fields }
 import ./outcomes { Skipped, Summary }
 import ./report
@@ -135,28 +136,6 @@ fn check_resumable(saved: Tally, options: Options) {
   }
 }
 
-// Threads that shared a pipe would each get parts of its lines, and count them as keys. One pipe
-// can have several names, such as - and /dev/stdin.
-fn check_pipes(inputs: [Input]) {
-  var pipes = List<io.Stat>()
-  for input in inputs {
-    path = input.path else continue
-    stat = io.stat(path) else continue
-    if stat.kind is not :pipe | :socket { continue }
-    if pipes.any(pipe => pipe.is_same_file(stat)) or is_also_dash(stat, inputs) {
-      fail Refusal { message: "{input.name}: it's a pipe, and can only be read once" }
-    }
-
-    pipes.push(stat)
-  }
-}
-
-fn is_also_dash(pipe: io.Stat, inputs: [Input]) -> Bool {
-  inputs.any(input => input.path is none)
-    and io.stat("/dev/stdin") is some(stdin)
-    and stdin.is_same_file(pipe)
-}
-
 // Returns the sketch to start from, and the file to save it in afterward.
 fn open_sketch(options: Options) -> (Tally, SketchFile?) {
   if options.resume is some(named) {
@@ -169,20 +148,6 @@ fn open_sketch(options: Options) -> (Tally, SketchFile?) {
   fresh = Tally.new(total, options.grouping(), if options.ignore_case { :ignored } else { :exact })
   named = options.save else return (fresh, none)
   (fresh, sketch_file.prepare_new(named.text(), named.path()))
-}
-
-spec fn are_named(inputs: [Input], files: [cli.FileOrDash]) -> Bool {
-  inputs.size == files.size
-    and every index, file in files { identical(inputs[index].path, file.path()) }
-}
-
-fn mark_inputs(files: [cli.FileOrDash]) -> List<Input> {
-  claim if succeeds { are_named(result, files) }
-
-  var inputs = List<Input>()
-  for file in files { inputs.push(Input.new(file.text(), file.path())) }
-
-  inputs
 }
 
 spec fn has_malformed_line(summaries: [Summary]) -> Bool {
@@ -250,8 +215,7 @@ fn run(options: Options) -> u8 {
   if options.threads is some(threads) { cores.at_most(threads) }
   field_name = options.field else fail Refusal { message: "--field is needed" }
   fields = parse_fields(options.format, field_name, options.by)
-  inputs = mark_inputs(options.files)
-  check_pipes(inputs)
+  inputs = inspect_inputs(options.files)
   (start, destination) = open_sketch(options)
   (fed, summaries) = feeding.feed_logs(start, inputs, fields)
   if destination is some(file) { file.save(fed) }
@@ -282,7 +246,7 @@ fn main() -> u8 {
       Refusal(refusal) => refusal.message
       tally.TooManyGroups(full) =>
         "there are more than {full.limit} groups, which is the limit at this precision"
-      feeding.RefusedInput(input) => "{input.name}: {input.reason}"
+      RefusedInput(input) => "{input.name}: {input.reason}"
       sketch_file.Error(file) => "{file.name}: {sketch_file.describe(file.problem)}"
       io.Error(failure) => failure.unquoted()
     })

@@ -4,7 +4,6 @@ import json
 import system { FakeDisk, FakeStdin }
 import ./csv_model
 import ./outcomes { Skipped }
-import ./saving
 import ./unusable { Unusable }
 
 with Fs, Disk, FileInfo, FileControl = FakeDisk.new()
@@ -482,7 +481,7 @@ test "a hole changes nothing about a log, even one that's empty or refused" (
     [],
     concat(["k\n"]),
     concat(["\u{feff}k\n"]),
-    concat([saving.signature]),
+    concat(["uniques sketch\n"]),
     Packer.xz.start(),
     Wide.utf16_le.encode("k\n"),
   )

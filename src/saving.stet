@@ -6,44 +6,59 @@ import ./sketch { Estimate, Secret, Sketch }
 import ./slot { Precision }
 import ./tally { Grouping, Tally }
 
-pub const signature = "uniques sketch\n"
-const grouped_signature = "uniques sketch with groups\n"
+// A file has just a total, as the first version's did, or a whole tally, which may have no groups.
+type Layout = total_only | whole
 
-// A sketch that ignores case is laid out as one with groups, even if it's ungrouped. Older versions
-// don't know this signature, so they can't add keys to it as they were typed.
-const caseless_signature = "uniques sketch ignoring case\n"
+// Each kind of file is known by the signature that it begins with. Older versions don't know the
+// last one, so they can't add keys to a sketch that ignores case as they were typed.
+table Kind | signature: Str                   | layout: Layout | key_case: KeyCase {
+  plain    | "uniques sketch\n"               | :total_only    | :exact
+  grouped  | "uniques sketch with groups\n"   | :whole         | :exact
+  caseless | "uniques sketch ignoring case\n" | :whole         | :ignored
+}
 
-pub const max_signature_size = caseless_signature.size
+pub const max_signature_size =
+  Kind.all.map(kind => kind.signature.size).max() else panic("there are kinds")
+
 const checksum_size = 4
 
-data Saved { secret: Secret, precision: Precision, registers: List<u8>, estimate: Estimate }
-
-// This is a type of its own, so that an ungrouped sketch's file stays the same as it always was.
-data SavedWithGroups { total: Saved, grouping: Grouping, groups: List<SavedGroup> }
+data SavedSketch { secret: Secret, precision: Precision, registers: List<u8>, estimate: Estimate }
+data SavedTally { total: SavedSketch, grouping: Grouping, groups: List<SavedGroup> }
 data SavedGroup { name: List<u8>, registers: List<u8>, estimate: Estimate }
 
-Saved is Bytes { is_saved = true }
-SavedWithGroups is Bytes { is_saved = true }
+SavedSketch is Bytes { is_saved = true }
+SavedTally is Bytes { is_saved = true }
 
-pub fn has_signature(start: [u8]) -> Bool {
-  start.starts_with(signature)
-    or start.starts_with(grouped_signature)
-    or start.starts_with(caseless_signature)
+fn kind_for(tally: Tally) -> Kind {
+  match tally.key_case {
+    :ignored => :caseless
+    :exact => if tally.grouping is :ungrouped { :plain } else { :grouped }
+  }
 }
+
+fn kind_of_file(start: [u8]) -> Kind? {
+  Kind.all.first_where(kind => start.starts_with(kind.signature))
+}
+
+pub fn has_signature(start: [u8]) -> Bool { kind_of_file(start) is not none }
 
 pub fn encode(tally: Tally) -> List<u8> {
-  if tally.key_case is :ignored { return framed(caseless_signature, encode_with_groups(tally)) }
-  if tally.grouping is :ungrouped { return framed(signature, bytes.encode(total_to_save(tally))) }
-  framed(grouped_signature, encode_with_groups(tally))
+  kind = kind_for(tally)
+  parts = match kind.layout {
+    :total_only => bytes.encode(total_to_save(tally))
+    :whole => encode_whole(tally)
+  }
+
+  framed(kind, parts)
 }
 
-fn encode_with_groups(tally: Tally) -> List<u8> {
+fn encode_whole(tally: Tally) -> List<u8> {
   total = total_to_save(tally)
-  bytes.encode(SavedWithGroups { total, grouping: tally.grouping, groups: groups_to_save(tally) })
+  bytes.encode(SavedTally { total, grouping: tally.grouping, groups: groups_to_save(tally) })
 }
 
-fn total_to_save(tally: Tally) -> Saved {
-  Saved {
+fn total_to_save(tally: Tally) -> SavedSketch {
+  SavedSketch {
     secret: tally.total.secret,
     precision: tally.total.precision,
     registers: tally.total.registers,
@@ -59,8 +74,8 @@ fn groups_to_save(tally: Tally) -> List<SavedGroup> {
   })
 }
 
-fn framed(start: [u8], parts: [u8]) -> List<u8> {
-  var file = concat([start, parts])
+fn framed(kind: Kind, parts: [u8]) -> List<u8> {
+  var file = concat([kind.signature, parts])
   file.put_le32(crc.crc32(0, file))
   file
 }
@@ -70,19 +85,21 @@ pub fn decode(file: [u8]) -> Tally? {
   end = file.size - checksum_size
   checked = try file.slice(0, end)
   if file.le32(end) != crc.crc32(0, checked) { return none }
-  if checked.strip_prefix(signature) is some(parts) {
-    return Tally.new(try restore_sketch(try bytes.try_decode<Saved>(parts)), :ungrouped)
+  kind = try kind_of_file(checked)
+  parts = checked[kind.signature.size..]
+  match kind.layout {
+    :total_only => decode_total(parts, kind.key_case)
+    :whole => decode_whole(parts, kind.key_case)
   }
-
-  if checked.strip_prefix(caseless_signature) is some(parts) {
-    return decode_with_groups(parts, :ignored)
-  }
-
-  decode_with_groups(try checked.strip_prefix(grouped_signature), :exact)
 }
 
-fn decode_with_groups(parts: [u8], key_case: KeyCase) -> Tally? {
-  saved = try bytes.try_decode<SavedWithGroups>(parts)
+fn decode_total(parts: [u8], key_case: KeyCase) -> Tally? {
+  total = try restore_sketch(try bytes.try_decode<SavedSketch>(parts))
+  Tally.new(total, :ungrouped, key_case)
+}
+
+fn decode_whole(parts: [u8], key_case: KeyCase) -> Tally? {
+  saved = try bytes.try_decode<SavedTally>(parts)
   total = try restore_sketch(take saved.total)
   groups = try restore_groups(total.secret, total.precision, take saved.groups)
   Tally.restore(total, saved.grouping, key_case, groups)
@@ -127,13 +144,13 @@ fn restore_groups(
 
     SavedGroup { name, registers, estimate } = take group
     if groups.has(name) { return none }
-    groups[name] = try restore_sketch(Saved { secret, precision, registers, estimate })
+    groups[name] = try restore_sketch(SavedSketch { secret, precision, registers, estimate })
   }
 
   groups
 }
 
-fn restore_sketch(take saved: Saved) -> Sketch? {
+fn restore_sketch(take saved: SavedSketch) -> Sketch? {
   if not is_in_range(saved.estimate) { return none }
   Sketch.restore(saved.secret, saved.precision, saved.registers, saved.estimate)
 }
@@ -157,29 +174,31 @@ pub proof fn reads_back(tally: Tally) {
     prove decode(encode(tally)) is some(loaded) and identical(loaded, tally)
   } else {
     groups_read_back(tally)
-    signatures_are_told_apart(encode_with_groups(tally))
-    prove identical(
-      decode(encode(tally)),
-      decode_with_groups(encode_with_groups(tally), tally.key_case),
-    )
+    signatures_are_told_apart(kind_for(tally), encode_whole(tally))
+    prove identical(decode(encode(tally)), decode_whole(encode_whole(tally), tally.key_case))
   }
 }
 
-proof fn signatures_are_told_apart(parts: [u8]) {
-  claim concat([grouped_signature, parts]).strip_prefix(signature) is none
-  claim concat([caseless_signature, parts]).strip_prefix(signature) is none
-  claim concat([grouped_signature, parts]).strip_prefix(caseless_signature) is none
-  claim concat([grouped_signature, parts]).strip_prefix(grouped_signature) == parts
-  claim concat([caseless_signature, parts]).strip_prefix(caseless_signature) == parts
+proof fn signatures_are_told_apart(kind: Kind, parts: [u8]) {
+  claim kind_of_file(concat([kind.signature, parts])) == kind
 
-  prove concat([grouped_signature, parts])[signature.size] != caseless_signature[signature.size]
+  // The signatures first differ at the last byte of the shortest, and then at the next one.
+  file = concat([kind.signature, parts])
+  at = Kind.plain.signature.size
+  prove file.starts_with(kind.signature)
+  prove file[at - 1] == kind.signature[at - 1]
+  if kind is not :plain {
+    prove file[at] == kind.signature[at]
+    prove not file.starts_with(Kind.plain.signature)
+    if kind is :caseless { prove not file.starts_with(Kind.grouped.signature) }
+  }
 }
 
 proof fn groups_read_back(tally: Tally) {
   require is_finite_and_not_negative(tally.total.estimate)
   require every _, group in tally.groups { is_finite_and_not_negative(group.estimate) }
 
-  claim decode_with_groups(encode_with_groups(tally), tally.key_case) is some(loaded)
+  claim decode_whole(encode_whole(tally), tally.key_case) is some(loaded)
     and identical(loaded, tally)
 
   prove restore_groups(tally.total.secret, tally.total.precision, groups_to_save(tally))

@@ -36,8 +36,8 @@ test "a file that's cut short or has any bit flipped is refused" {
 }
 
 fn decode_parts(registers: [u8], estimate: Estimate) -> Tally? {
-  saved = Saved { secret: [7; 16], precision: 4, registers, estimate }
-  var file = concat([signature, bytes.encode(saved)])
+  saved = SavedSketch { secret: [7; 16], precision: 4, registers, estimate }
+  var file = concat([Kind.plain.signature, bytes.encode(saved)])
   file.put_le32(crc.crc32(0, file))
   decode(file)
 }
@@ -54,8 +54,8 @@ test "impossible parts are refused, even with the right checksum" {
 
 fn decode_groups(groups: [SavedGroup], grouping: Grouping = :by_value) -> Tally? {
   registers = List.filled(16, u8(0))
-  total = Saved { secret: [7; 16], precision: 4, registers, estimate: Estimate {} }
-  decode(framed(grouped_signature, bytes.encode(SavedWithGroups { total, grouping, groups })))
+  total = SavedSketch { secret: [7; 16], precision: 4, registers, estimate: Estimate {} }
+  decode(framed(:grouped, bytes.encode(SavedTally { total, grouping, groups })))
 }
 
 test "impossible groups are refused too" {

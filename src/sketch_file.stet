@@ -14,20 +14,24 @@ pub table describe(problem: Problem) -> Str {
   :changed      => "another run saved it first, so nothing was saved. Run this again"
 }
 
-// A file that this run will write, and what it had when the run began.
-pub type SketchFile { name: Text, path: Path, contents: List<u8>? }
+// A file that this run will write.
+pub type SketchFile { name: Text, path: Path, origin: Origin }
+
+// A resumed sketch keeps what its file had when the run began.
+type Origin = new | resumed(List<u8>)
 
 data Peeked { contents: List<u8>? }
 
-// Begins an update and abandons it. Unlike a plain read, that fails if the folder is missing or
-// can't be written, which is better found before the logs are read than after.
-fn peek(name: Str, path: Path) -> SketchFile {
+// Returns what the file has, if there is one, by beginning an update and abandoning it. Unlike a
+// plain read, that fails if the folder is missing or can't be written, which is better found before
+// the logs are read than after.
+fn peek(path: Path) -> List<u8>? {
   claim io.update_private never returned _
   claim never uses files except [io.update_private]
 
   io.update_private(path, contents => fail Peeked { contents }) catch e {
     match e {
-      Peeked(peeked) => return SketchFile { name, path, contents: peeked.contents }
+      Peeked(peeked) => return peeked.contents
       io.Error(failure) => fail failure
     }
   }
@@ -37,26 +41,33 @@ fn peek(name: Str, path: Path) -> SketchFile {
 
 pub fn prepare_new(name: Str, path: Path) -> SketchFile {
   if io.exists(path) { fail Error { name, problem: :exists } }
-  SketchFile { ..peek(name, path), contents: none }
+  _ = peek(path)  // This is only to find out whether the folder can be written.
+  SketchFile { name, path, origin: :new }
 }
 
 pub fn resume(name: Str, path: Path) -> (SketchFile, Tally) {
-  if io.stat(path) is some(stat) and stat.kind is :file { _ = open(name, path) }
-  file = peek(name, path)
-  contents = file.contents else fail Error { name, problem: :missing }
+  // A peek reads a regular file in whole, so its signature has to be checked before that.
+  if io.stat(path) is some(stat) and stat.kind is :file {
+    var input = io.reader(path)
+    check_signature(name, edit input)
+  }
+
+  contents = peek(path) else fail Error { name, problem: :missing }
   loaded = decode(name, contents)
-  (file, loaded)
+  (SketchFile { name, path, origin: :resumed(contents) }, loaded)
 }
 
-pub fn load(name: Str, path: Path) -> Tally { decode(name, open(name, path).read_all()) }
-
-// Groups' names may be any size, so a sketch may too. Its signature is checked first, so that a log
-// that's named by mistake isn't read in whole.
-fn open(name: Str, path: Path) -> io.Reader {
+pub fn load(name: Str, path: Path) -> Tally {
   var input = io.reader(path)
+  check_signature(name, edit input)
+  decode(name, input.read_all())
+}
+
+// Groups' names may be any size, so a sketch may too. It's this check, and not a limit, that stops
+// a log that's named by mistake from being read in whole.
+fn check_signature(name: Str, edit input: io.Reader) {
   _ = input.fill(saving.max_signature_size)
   if not saving.has_signature(input.buffered()) { fail Error { name, problem: :not_a_sketch } }
-  input
 }
 
 fn decode(name: Str, contents: [u8]) -> Tally {
@@ -72,17 +83,14 @@ pub fn SketchFile.save(self, fed: Tally) {
       or (any io.update_private(path, _, _, _) returned _ { path == @path })
   }
 
-  // An update would replace a file that another program made after its last look.
-  if @contents is none {
-    io.save_new_private(@path, saving.encode(fed)) catch io.Error { reason: :exists, .. } {
+  match @origin {
+    // An update would replace a file that another program made after its last look.
+    :new => io.save_new_private(@path, saving.encode(fed)) catch io.Error { reason: :exists, .. } {
       fail Error { name: @name, problem: :changed }
     }
-
-    return
+    :resumed(original) => io.update_private(@path, contents => {
+      if contents != original[..] { fail Error { name: @name, problem: :changed } }
+      saving.encode(fed)
+    })
   }
-
-  io.update_private(@path, contents => {
-    if contents != @contents { fail Error { name: @name, problem: :changed } }
-    saving.encode(fed)
-  })
 }

@@ -3,7 +3,7 @@
 pub type Outcome = keyed | keyless | malformed
 
 // A key that's missing is the same as one that's empty, and so is a group.
-pub fn pass_on<E>(key: [u8], group: [u8]?, found: fn([u8], [u8]) fails E) -> Outcome {
+pub inline fn pass_on<E>(key: [u8], group: [u8]?, found: fn([u8], [u8]) fails E) -> Outcome {
   if key.is_empty() { return :keyless }
   found(key, group else "")
   :keyed

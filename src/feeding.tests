@@ -1,17 +1,11 @@
 import concurrency_check { Call, Timing }
 import system { FakeDisk, FakeStdin }
 import tasks
+import ./helpers { empty_tally, save_log, secret }
 import ./model { Model }
 import ./sketch { Estimate, Sketch }
-import ./slot
 
 with Fs, Disk, FileInfo, FileControl = FakeDisk.new()
-
-const secret: Secret = [7; 16]
-
-fn empty(precision: slot.Precision, grouping: Grouping = :ungrouped) -> Tally {
-  Tally.new(Sketch.new(secret, precision), grouping)
-}
 
 // There are few registers and ranks, so that threads often compete for the same one.
 data Target { index: Index, rank: Rank, group: Group }
@@ -73,7 +67,7 @@ test "threaded feeding matches some sequential order of feeds" (
   third: Requests,
 ) {
   grouping = each(Grouping.ungrouped, Grouping.by_value)
-  with Shared = Locked { tally: empty(4, grouping) } {
+  with Shared = Locked { tally: empty_tally(4, grouping) } {
     var histories = cores.map([first, second, third], requests => {
       requests.map(request => concurrency_check.call(request, Timing {}, respond))
     })
@@ -86,13 +80,9 @@ test "threaded feeding matches some sequential order of feeds" (
   }
 }
 
-// Saves a log that has these numbers as its keys.
-fn save_log(from: Int, to: Int) -> Input {
-  name = "{from}-{to}.log"
-  var text = ""
-  for key in from..to { text.add("{key}\n") }
-  io.save("./{name}", text)
-  Input.inspect(name, "./{name}")
+// A line for each of these numbers, which is its key.
+fn numbered(from: Int, to: Int) -> Text {
+  List.filled_by(to - from, index => "{from + index}\n").join("")
 }
 
 fn feed_in_order(to: Int) -> Sketch {
@@ -103,14 +93,14 @@ fn feed_in_order(to: Int) -> Sketch {
 
 test "one log is fed in order, wherever its last batch ends" {
   keys = each(0, 1, batch_size - 1, batch_size, batch_size + 1, 2 * batch_size + 9)
-  (fed, _) = feed_logs(empty(12), [save_log(0, keys)], :word(1, none))
+  (fed, _) = feed_logs(empty_tally(12), [save_log("log", numbered(0, keys))], :word(1, none))
   expect fed.total == feed_in_order(keys)
 }
 
 test "full batches are fed before their log ends" with Stdin = FakeStdin.new([]) {
   for key in 0..2 * batch_size + 9 { Stdin.input.extend("{key}\n") }
   Stdin.after(1h, "0\n")
-  with Shared = Locked { tally: empty(12) } {
+  with Shared = Locked { tally: empty_tally(12) } {
     (_, meanwhile) = tasks.all(
       () => feed_log(Input.inspect("-", none), :word(1, none), secret, :exact, :ungrouped),
       () => {
@@ -125,10 +115,10 @@ test "full batches are fed before their log ends" with Stdin = FakeStdin.new([])
 
 fn check_overlapping_logs(keys_each: Int) {
   half = keys_each / 2
-  inputs = [0, half, 2 * half].map(from => save_log(from, from + keys_each))
+  inputs = [0, half, 2 * half].map(from => save_log("{from}", numbered(from, from + keys_each)))
   expected = feed_in_order(2 * half + keys_each)
   simulate(only: [], () => {
-    (fed, _) = feed_logs(empty(12), inputs, :word(1, none))
+    (fed, _) = feed_logs(empty_tally(12), inputs, :word(1, none))
     expect fed.total.registers == expected.registers
     expect feed_logs(fed, inputs, :word(1, none)).0 == fed
   })
@@ -139,48 +129,49 @@ test "threads lose no key, and feeding their keys again changes nothing" {
   check_overlapping_logs(6)
 }
 
-test "that holds for logs of more than one batch" { check_overlapping_logs(3000) }
+test "threads lose no key of logs that take several batches, and repeating them changes nothing" {
+  check_overlapping_logs(3000)
+}
 
 test "a read that fails never leaves a count of part of the input" {
-  inputs = [save_log(0, 40), save_log(40, 90)]
+  inputs = [save_log("first", numbered(0, 40)), save_log("second", numbered(40, 90))]
   simulate(() => {
-    (fed, _) = feed_logs(empty(12), inputs, :word(1, none)) catch io.Error(_) { return }
+    (fed, _) = feed_logs(empty_tally(12), inputs, :word(1, none)) catch io.Error(_) { return }
     expect fed.total.registers == feed_in_order(90).registers
   })
 }
 
-// Saves a log of these keys, each in the group that's named by its last digit and this padding.
-fn save_grouped_log(name: Str, keys: [Int], padding: Str = "") -> Input {
-  io.save("./{name}", keys.map(key => "{key} {key % 10}{padding}\n").join(""))
-  Input.inspect(name, "./{name}")
+// A line for each key, in the group that's named by its last digit and this padding.
+fn by_last_digit(keys: [Int], padding: Str = "") -> Text {
+  keys.map(key => "{key} {key % 10}{padding}\n").join("")
 }
 
 test "a group is exactly what its records alone give, and the total is as it is without groups" {
   (records, padding) =
     each((2 * batch_size + 9, ""), (200, "x".repeat(1000)), (9, "x".repeat(70_000)))
   keys = List.filled_by(records, index => index * index % 1009)
-  log = save_grouped_log("all", keys, padding)
-  (fed, _) = feed_logs(empty(6, :by_value), [log], :word(1, 2))
-  expect fed.total == feed_logs(empty(6), [log], :word(1, none)).0.total
+  log = save_log("all", by_last_digit(keys, padding))
+  (fed, _) = feed_logs(empty_tally(6, :by_value), [log], :word(1, 2))
+  expect fed.total == feed_logs(empty_tally(6), [log], :word(1, none)).0.total
 
   by_digit = keys.group_by(key => key % 10)
   expect fed.groups.size == by_digit.size
   for digit, own in by_digit {
-    (alone, _) = feed_logs(empty(6), [save_grouped_log("own", own)], :word(1, none))
+    (alone, _) = feed_logs(empty_tally(6), [save_log("own", by_last_digit(own))], :word(1, none))
     expect fed.groups.get("{digit}{padding}".bytes) == alone.total
   }
 }
 
 test "threads that make the same groups at once lose no key, and repeating them changes nothing" {
-  inputs = [0, 1, 2].map(from => save_grouped_log("{from}", [from, from + 1, from + 10, 21]))
+  inputs = [0, 1, 2].map(from => save_log("{from}", by_last_digit([from, from + 1, from + 10, 21])))
   (expected, _) = feed_logs(
-    empty(12, :by_value),
-    [save_grouped_log("all", [0, 1, 2, 3, 10, 11, 12, 21])],
+    empty_tally(12, :by_value),
+    [save_log("all", by_last_digit([0, 1, 2, 3, 10, 11, 12, 21]))],
     :word(1, 2),
   )
 
   simulate(only: [], () => {
-    (fed, _) = feed_logs(empty(12, :by_value), inputs, :word(1, 2))
+    (fed, _) = feed_logs(empty_tally(12, :by_value), inputs, :word(1, 2))
     expect fed.total.registers == expected.total.registers and fed.groups.size == 4
     for name, group in expected.groups { expect fed.groups[name].registers == group.registers }
     expect feed_logs(fed, inputs, :word(1, 2)).0 == fed
@@ -201,35 +192,25 @@ table Piece     | typed: Str | lowered: Str {
 
 data Visit { key: List<Piece>, page: Piece }
 
-fn save_visits(name: Str, visits: [Visit], spelling: fn(Piece) -> Text) -> Input {
-  lines = visits.map(visit => "{visit.page.typed}\t{visit.key.map(spelling).join("")}\n")
-  io.save("./{name}", lines.join(""))
-  Input.inspect(name, "./{name}")
-}
-
-fn empty_ignoring_case(precision: slot.Precision) -> Tally {
-  Tally.new(Sketch.new(secret, precision), :by_value, :ignored)
+fn spelled(visits: [Visit], spelling: fn(Piece) -> Text) -> Text {
+  visits.map(visit => "{visit.page.typed}\t{visit.key.map(spelling).join("")}\n").join("")
 }
 
 test "ignoring case gives what lowering just the keys would, and skips the same lines" (
   visits: List<Visit>,
 ) {
-  typed = save_visits("typed", visits, piece => piece.typed)
-  lowered = save_visits("lowered", visits, piece => piece.lowered)
-  (fed, skipped) = feed_logs(empty_ignoring_case(6), [typed], :between_tabs(2, 1))
-  (expected, _) = feed_logs(empty(6, :by_value), [lowered], :between_tabs(2, 1))
+  typed = save_log("typed", spelled(visits, piece => piece.typed))
+  lowered = save_log("lowered", spelled(visits, piece => piece.lowered))
+  (fed, skipped) = feed_logs(empty_tally(6, :by_value, :ignored), [typed], :between_tabs(2, 1))
+  (expected, _) = feed_logs(empty_tally(6, :by_value), [lowered], :between_tabs(2, 1))
   expect fed.total == expected.total and fed.groups == expected.groups
-  expect skipped == feed_logs(empty(6, :by_value), [typed], :between_tabs(2, 1)).1
+  expect skipped == feed_logs(empty_tally(6, :by_value), [typed], :between_tabs(2, 1)).1
 }
 
 test "threads that each have their own spelling of a key count it once" {
-  inputs = ["Ann", "ann", "ANN"].map(key => {
-    io.save("./{key}", "{key} /Home\n{key} /home\n")
-    Input.inspect(key, "./{key}")
-  })
-
+  inputs = ["Ann", "ann", "ANN"].map(key => save_log(key, "{key} /Home\n{key} /home\n"))
   simulate(only: [], () => {
-    (fed, _) = feed_logs(empty_ignoring_case(12), inputs, :word(1, 2))
+    (fed, _) = feed_logs(empty_tally(12, :by_value, :ignored), inputs, :word(1, 2))
     expect fed.total.estimate.count == 1.0
     expect fed.groups.size == 2 and fed.groups.all((_, group) => group == fed.total)
   })

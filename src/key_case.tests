@@ -1,4 +1,5 @@
-const secret: Secret = [7; 16]
+import ./helpers { secret }
+
 const capitals = "ABCDEFGHIJKLMNOPQRSTUVWXYZ"
 const small_letters = "abcdefghijklmnopqrstuvwxyz"
 

@@ -1,8 +1,9 @@
 import codec
+import ./helpers { secret }
 import ./sketch { Sketch }
 
 fn sketch_with(count: F64, variance: F64) -> Sketch {
-  Sketch.restore([7; 16], 4, List.filled(16, u8(0)), Estimate { count, variance })
+  Sketch.restore(secret, 4, List.filled(16, u8(0)), Estimate { count, variance })
     else panic("these parts fit")
 }
 

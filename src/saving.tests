@@ -1,7 +1,9 @@
+import ./helpers { empty_tally, secret }
+
 const groupings: List<Grouping> = [:ungrouped, :by_value, :by_prefix(10)]
 
 fn fed_with(grouping: Grouping, key_case: KeyCase, records: [(u64, List<u8>)]) -> Tally {
-  var fed = Tally.new(Sketch.new([7; 16], 4), grouping, key_case)
+  var fed = empty_tally(4, grouping, key_case)
   for (hash, name) in records { fed.feed(hash, name) }
   fed
 }
@@ -36,7 +38,7 @@ test "a file that's cut short or has any bit flipped is refused" {
 }
 
 fn decode_parts(registers: [u8], estimate: Estimate) -> Tally? {
-  saved = SavedSketch { secret: [7; 16], precision: 4, registers, estimate }
+  saved = SavedSketch { secret, precision: 4, registers, estimate }
   var file = concat([Kind.plain.signature, bytes.encode(saved)])
   file.put_le32(crc.crc32(0, file))
   decode(file)
@@ -54,7 +56,7 @@ test "impossible parts are refused, even with the right checksum" {
 
 fn decode_groups(groups: [SavedGroup], grouping: Grouping = :by_value) -> Tally? {
   registers = List.filled(16, u8(0))
-  total = SavedSketch { secret: [7; 16], precision: 4, registers, estimate: Estimate {} }
+  total = SavedSketch { secret, precision: 4, registers, estimate: Estimate {} }
   decode(framed(:grouped, bytes.encode(SavedTally { total, grouping, groups })))
 }
 

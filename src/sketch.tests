@@ -1,6 +1,5 @@
+import ./helpers { secret }
 import ./model { Model }
-
-const secret: Secret = [7; 16]
 
 test "each increment uses the registers from before its own rise" {
   var sketch = Sketch.new(secret, 4)

@@ -1,9 +1,6 @@
 import codec
+import ./helpers { empty_tally, secret }
 import ./model { Model }
-
-fn empty(precision: Precision, grouping: Grouping = :by_value) -> Tally {
-  Tally.new(Sketch.new([7; 16], precision), grouping)
-}
 
 table Group | bytes: Str {
   unnamed   | ""
@@ -26,8 +23,8 @@ fn agrees(found: Sketch, model: Model) -> Bool {
 test "each group is the model of its own records, and the total is that of all" (
   keys: List<(u8, Group)>,
 ) {
-  records = keys.map(((key, group)) => (sketch.hash_key([7; 16], [key]), group))
-  var grouped = empty(4), ungrouped = empty(4, :ungrouped)
+  records = keys.map(((key, group)) => (sketch.hash_key(secret, [key]), group))
+  var grouped = empty_tally(4, :by_value), ungrouped = empty_tally(4)
   for (hash, group) in records {
     grouped.feed(hash, group.bytes)
     ungrouped.feed(hash, group.bytes)
@@ -51,7 +48,7 @@ test "the limit on groups follows the precision" {
 }
 
 test "a full tally takes keys for its groups, and one more group changes nothing" {
-  var full = empty(4)
+  var full = empty_tally(4, :by_value)
   for number in 1..=65_536 { full.feed(1 << 59, "{number}") }
   full.feed(1 << 58, "7")
   expect full.groups.size == 65_536

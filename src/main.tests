@@ -5,10 +5,11 @@ import server/scenarios {
   run_command, start_command, write_file,
 }
 import sim
+import ./helpers { empty_tally }
 import ./saving
 import ./sketch { Estimate }
 
-fn with_tool(scene: fn()) {
+pub fn with_tool(scene: fn()) {
   scenarios.run(
     main,
     autostart: false,
@@ -21,12 +22,39 @@ fn with_tool(scene: fn()) {
   )
 }
 
-// With so few keys among so many registers, the count is exact and its error rounds to zero.
-fn counted(count: Int, stderr: Str = "") -> CommandResult {
-  CommandResult { stdout: "count: {count}\nstandard error: 0.0\n", stderr }
+// What a run says of the lines that it skipped in one log.
+pub data Warning { log: Text, kind: SkippedAs, lines: Int, first_line: Int }
+pub type SkippedAs = keyless | malformed
+
+pub fn keyless(log: Str, lines: Int, first_line: Int) -> Warning {
+  Warning { log, kind: :keyless, lines, first_line }
 }
 
-fn refused(message: Str) -> CommandResult {
+pub fn malformed(log: Str, lines: Int, first_line: Int) -> Warning {
+  Warning { log, kind: :malformed, lines, first_line }
+}
+
+fn Warning.line(self) -> Text {
+  noun = if @lines == 1 { "line" } else { "lines" }
+  "uniques: {@log}: skipped {@lines} {@kind.name} {noun}, starting at line {@first_line}\n"
+}
+
+// With so few keys among so many registers, the count is exact and its error rounds to zero.
+pub fn counted(count: Int, warnings: [Warning] = []) -> CommandResult {
+  CommandResult {
+    exit_code: if warnings.any(warning => warning.kind is :malformed) { 1 } else { 0 },
+    stdout: "count: {count}\nstandard error: 0.0\n",
+    stderr: warnings.map(warning => warning.line()).join(""),
+  }
+}
+
+// Each group is given as its name, a tab and its count.
+pub fn grouped(count: Int, groups: [Text], warnings: [Warning] = []) -> CommandResult {
+  total = counted(count, warnings)
+  CommandResult { ..total, stdout: total.stdout + groups.map(group => "{group}\t0.0\n").join("") }
+}
+
+pub fn refused(message: Str) -> CommandResult {
   CommandResult { exit_code: 2, stderr: "uniques: {message}\n" }
 }
 
@@ -45,16 +73,15 @@ test "a key counts once, in however many files" with scenarios {
 test "lines with no key are reported" with scenarios {
   with_tool(() => {
     expect run_command("-f 2 monday -", input: "GET ann\nGET\n\nPUT\n")
-      == counted(2, "uniques: -: skipped 2 keyless lines, starting at line 2\n")
+      == counted(2, [keyless("-", lines: 2, first_line: 2)])
   })
 }
 
 test "a malformed line is reported, and the count comes with exit code 1" with scenarios {
   with_tool(() => {
     write_file("cut", [`{"id":1}`, `{"id":2}`, `{"id":`].join("\n"))
-    warning = "uniques: cut: skipped 1 malformed line, starting at line 3\n"
-    expect run_command("-f id --format jsonl cut")
-      == CommandResult { ..counted(2, warning), exit_code: 1 }
+    warning = malformed("cut", lines: 1, first_line: 3)
+    expect run_command("-f id --format jsonl cut") == counted(2, [warning])
   })
 }
 
@@ -65,14 +92,12 @@ test "one malformed file among good ones gives exit code 1, and the sketch is sa
     write_file("a", `{"id":1}`)
     write_file("b", `{"id":2}`)
     write_file("cut", [`{"id":`, `{"id":3}`].join("\n"))
-    warning = "uniques: cut: skipped 1 malformed line, starting at line 1\n"
-    expect run_command("-f id --format jsonl --save s {files}")
-      == CommandResult { ..counted(3, warning), exit_code: 1 }
+    warning = malformed("cut", lines: 1, first_line: 1)
+    expect run_command("-f id --format jsonl --save s {files}") == counted(3, [warning])
     expect run_command("--resume s") == counted(3)
 
     write_file("cut", [`{"id":`, `{"id":4}`].join("\n"))
-    expect run_command("-f id --format jsonl --resume s {files}")
-      == CommandResult { ..counted(4, warning), exit_code: 1 }
+    expect run_command("-f id --format jsonl --resume s {files}") == counted(4, [warning])
     expect run_command("--resume s") == counted(4)
   })
 }
@@ -81,13 +106,12 @@ test "each file's skipped lines are reported under its own name" with scenarios 
   with_tool(() => {
     write_file("a.csv", "user,page\nann,1\nbob\n,1\n")
     write_file("b.csv", "user,page\n,1\n,2\ncy,1\n")
-    warnings = concat([
-      "uniques: a.csv: skipped 1 keyless line, starting at line 4\n",
-      "uniques: a.csv: skipped 1 malformed line, starting at line 3\n",
-      "uniques: b.csv: skipped 2 keyless lines, starting at line 2\n",
-    ]).utf8_lossy()
-    expect run_command("-f user --format csv a.csv empty b.csv")
-      == CommandResult { ..counted(2, warnings), exit_code: 1 }
+    warnings = [
+      keyless("a.csv", lines: 1, first_line: 4),
+      malformed("a.csv", lines: 1, first_line: 3),
+      keyless("b.csv", lines: 2, first_line: 2),
+    ]
+    expect run_command("-f user --format csv a.csv empty b.csv") == counted(2, warnings)
   })
 }
 
@@ -115,11 +139,6 @@ test "joined CSV files each follow their own header" with scenarios {
   })
 }
 
-fn counted_skipping(count: Int, lines: Int, first_line: Int) -> CommandResult {
-  warning = "uniques: q.csv: skipped {lines} malformed lines, starting at line {first_line}\n"
-  CommandResult { ..counted(count, warning), exit_code: 1 }
-}
-
 test "a stray quote in CSV costs only its own line, if nothing closes it validly" with scenarios {
   with_tool(() => {
     write_file(
@@ -138,7 +157,8 @@ test "a stray quote in CSV costs only its own line, if nothing closes it validly
 
         """,
     )
-    expect run_command("-f user --format csv q.csv") == counted_skipping(4, lines: 2, first_line: 2)
+    expect run_command("-f user --format csv q.csv")
+      == counted(4, [malformed("q.csv", lines: 2, first_line: 2)])
   })
 }
 
@@ -146,16 +166,16 @@ test "a stray quote in CSV costs only its own line, if nothing closes it validly
 test "a later cell that begins with a line break closes a stray quote" with scenarios {
   with_tool(() => {
     write_file("q.csv", "id,note\nann,\"red shoes\nbob,ok\ncy,\"\nthanks\"\n")
-    warning = "uniques: q.csv: skipped 1 malformed line, starting at line 5\n"
-    expect run_command("-f id --format csv q.csv")
-      == CommandResult { ..counted(1, warning), exit_code: 1 }
+    warning = malformed("q.csv", lines: 1, first_line: 5)
+    expect run_command("-f id --format csv q.csv") == counted(1, [warning])
   })
 }
 
 test "a CSV row with valid quoting and too many cells is skipped whole" with scenarios {
   with_tool(() => {
     write_file("q.csv", "user,q\nann,\"one\nbob,two\nthree\",extra\nuser,user\ncy,hats\n")
-    expect run_command("-f user --format csv q.csv") == counted_skipping(2, lines: 3, first_line: 2)
+    expect run_command("-f user --format csv q.csv")
+      == counted(2, [malformed("q.csv", lines: 3, first_line: 2)])
   })
 }
 
@@ -164,7 +184,7 @@ test "a CSV row may have 10,000 lines, but no more" with scenarios {
   with_tool(() => {
     write_file("q.csv", "user,q\nann,\"x{breaks}bob,y\nz\"\ncy,\"x{breaks}dee,y\neve,y\nz\"\n")
     expect run_command("-f user --format csv q.csv")
-      == counted_skipping(3, lines: 2, first_line: 10_002)
+      == counted(3, [malformed("q.csv", lines: 2, first_line: 10_002)])
   })
 }
 
@@ -355,16 +375,20 @@ test "a run that's refused changes no file" with scenarios {
   })
 }
 
-// A simulation tries so many secrets that some would put two keys in one register, and count them
-// as one. So this sketch's secret is fixed.
-fn save_monday() {
-  write_file("s", saving.encode(Tally.new(Sketch.new([7; 16], default_precision), :ungrouped)))
-  expect run_command("-f 2 --resume s monday") == counted(2)
+// Saves a sketch of monday as "s". A simulation tries so many secrets that some would put two keys
+// in one register, and count them as one. So this sketch's secret is fixed.
+fn save_monday(precision: Precision, grouping: Grouping) {
+  write_file("s", saving.encode(empty_tally(precision, grouping)))
+  if grouping is :ungrouped {
+    expect run_command("-f 2 --resume s monday") == counted(2)
+  } else {
+    expect run_command("-f 2 --by 1 --resume s monday").exit_code == 0
+  }
 }
 
 test "whatever fails, a resumed sketch is the old one or the new one" with scenarios {
   with_tool(() => {
-    save_monday()
+    save_monday(14, :ungrouped)
     check_all_or_nothing("-f 2 --resume s tuesday")
   })
 }
@@ -382,7 +406,7 @@ test "two runs at once on one sketch act as if one ran after the other" with sce
   )
 
   with_tool(() => {
-    save_monday()
+    save_monday(14, :ungrouped)
     check_concurrent(first, second, reads: ["--resume s", "--resume t"], busy: ["another run"])
   })
 }
@@ -452,12 +476,6 @@ test "if the count can't be printed, the run fails but its sketch is saved" with
   })
 }
 
-// Each group is given as its name, a tab and its count.
-fn grouped(count: Int, groups: [Text], stderr: Str = "") -> CommandResult {
-  lines = groups.map(group => "{group}\t0.0\n").join("")
-  CommandResult { stdout: counted(count).stdout + lines, stderr }
-}
-
 test "a key counts once in each of its groups, and once in the total" with scenarios {
   with_tool(() => {
     expect run_command("-p 20 -f 2 --by 1 monday tuesday") == grouped(3, ["GET\t3", "PUT\t1"])
@@ -514,30 +532,25 @@ test "precision 24 has room for 16 groups, of which the empty name is one" with 
   command = "-p 24 --format tsv -f 1 --by 2"
   with_tool(() => {
     groups = "abcdefghijklmnop".chars.map(name => "{name}\t{if name == 'a' { 2 } else { 1 }}")
-    warning = "uniques: -: skipped 1 keyless line, starting at line 17\n"
+    warning = keyless("-", lines: 1, first_line: 17)
     expect run_command("{command} -", input: "{sixteen}\tq\nbob\ta\n")
-      == grouped(2, groups, warning)
+      == grouped(2, groups, [warning])
     expect run_command("{command} --save s -", input: "{sixteen}bob\t\n")
       == refused("there are more than 16 groups, which is the limit at this precision")
     expect read_file_bytes("s") is none
   })
 }
 
-fn save_monday_by_method() {
-  write_file("s", saving.encode(Tally.new(Sketch.new([7; 16], 8), :by_value)))
-  expect run_command("-f 2 --by 1 --resume s monday").exit_code == 0
-}
-
 test "whatever fails, a grouped sketch is the old one or the new one" with scenarios {
   with_tool(() => {
-    save_monday_by_method()
+    save_monday(8, :by_value)
     check_all_or_nothing("-f 1 --by 2 --resume s tuesday")
   })
 }
 
 test "two runs that add groups at once act as if one ran after the other" with scenarios {
   with_tool(() => {
-    save_monday_by_method()
+    save_monday(8, :by_value)
     check_concurrent(
       "-f 1 --by 2 --resume s tuesday",
       "-f 2 --by 3 --resume s monday",
@@ -570,7 +583,7 @@ test "days are counted by a prefix, which a resumed sketch keeps in another form
       """
     days: List<Text> = ["\t1", "2026-06-01\t2", "2026-06-02\t3", "2026-06-03\t1", "2026-07\t1"]
     expect run_command("--format csv -f user --by time --resume s -", input: rows)
-      == grouped(5, days, "uniques: -: skipped 1 keyless line, starting at line 4\n")
+      == grouped(5, days, [keyless("-", lines: 1, first_line: 4)])
     expect run_command("-f 1 --resume s -", input: "fay 2026-06-04T00:00:00Z\n")
       == refused("the sketch is grouped, so --by is needed to add logs to it")
     expect run_command("--resume s") == grouped(5, days)
@@ -596,10 +609,9 @@ test "a prefix cuts a JSON group by its characters, and never cuts a key" with s
   with_tool(() => {
     write_file("e", lines.join("\n"))
     cities: List<Text> = ["\t2", "42\t1", "Züri\t2", "a\\x09b\\x0a\t1", "a b\t1", "a\\\\b\t1"]
-    warnings = "uniques: e: skipped 1 keyless line, starting at line 11\n"
-      + "uniques: e: skipped 1 malformed line, starting at line 10\n"
+    warnings = [keyless("e", lines: 1, first_line: 11), malformed("e", lines: 1, first_line: 10)]
     expect run_command("-p 20 --format jsonl -f user.id --by geo.city --prefix 4 e")
-      == CommandResult { ..grouped(3, cities, warnings), exit_code: 1 }
+      == grouped(3, cities, warnings)
   })
 }
 
@@ -649,7 +661,7 @@ test "case is ignored in a JSON key once it's unescaped, but not in its field's 
 
   with_tool(() => {
     expect run_command("-f id -p 24 --format jsonl --ignore-case -", input: lines.join("\n"))
-      == counted(3, "uniques: -: skipped 1 keyless line, starting at line 7\n")
+      == counted(3, [keyless("-", lines: 1, first_line: 7)])
   })
 }
 
@@ -753,19 +765,17 @@ fn Rewrite.of(self, log: Str) -> Text {
 // What a run printed, and the sketch that it left.
 data Ending { outcome: CommandResult, sketch: List<u8>? }
 
-fn empty_sketch() -> List<u8> {
-  saving.encode(Tally.new(Sketch.new([7; 16], 10), :ungrouped))
-}
+const untouched_sketch = saving.encode(empty_tally(10))
 
 fn ending_of(logs: Str) -> Ending {
-  write_file("s", empty_sketch())
+  write_file("s", untouched_sketch)
   Ending { outcome: run_command("-j 1 -f 1 --resume s {logs}"), sketch: read_file_bytes("s") }
 }
 
 fn refused_as_changed(name: Str) -> Ending {
   Ending {
     outcome: refused("{name}: it changed during the run, so run this again"),
-    sketch: empty_sketch(),
+    sketch: untouched_sketch,
   }
 }
 
@@ -827,7 +837,7 @@ fn rename(from: Path, to: Path) {
 
 // Calls `disturb` while the file "log" waits for standard input to end.
 fn ending_after_wait(disturb: fn()) -> Ending {
-  write_file("s", empty_sketch())
+  write_file("s", untouched_sketch)
   run = start_command("-j 1 -f 1 --resume s - log")
   expect run.wait_for_exit(1s) is none
   disturb()
@@ -946,10 +956,10 @@ test "a JSON path finds an inner name that has a dot, for a key and for a group"
   ]
 
   command = "-p 20 --format jsonl -f attributes.user.id --by attributes.http.route -"
-  warning = "uniques: -: skipped 1 keyless line, starting at line 5\n"
+  warning = keyless("-", lines: 1, first_line: 5)
   with_tool(() => {
     expect run_command(command, input: lines.join("\n"))
-      == grouped(3, ["\t1", "/a\t2", "/b\t1"], warning)
+      == grouped(3, ["\t1", "/a\t2", "/b\t1"], [warning])
   })
 }
 
@@ -971,19 +981,18 @@ test "a JSON path is one name, or else a name at each dot, or else has the longe
 
 test "a line that has more than white space after a CR is malformed, in words" with scenarios {
   input = "ann\nbob\rcy\rdee\r\neve\r\r\n \r \nfay \r\t\nann\r\n"
-  warning = "uniques: -: skipped 1 malformed line, starting at line 2\n"
+  warning = malformed("-", lines: 1, first_line: 2)
   with_tool(() => {
-    expect run_command("-p 24 -f 1 -", input)
-      == CommandResult { ..counted(3, warning), exit_code: 1 }
+    expect run_command("-p 24 -f 1 -", input) == counted(3, [warning])
   })
 }
 
 test "so it is in tsv, where it makes no group either" with scenarios {
   input = "\nann\tfr\tx\rbob\tfr\tx\r\ncy\tde\r\ndee\tit\neve\tes\tx\rfay\tes\tx\r"
-  warning = "uniques: -: skipped 2 malformed lines, starting at line 2\n"
+  warning = malformed("-", lines: 2, first_line: 2)
   with_tool(() => {
     expect run_command("-p 20 --format tsv -f 1 --by 2 -", input)
-      == CommandResult { ..grouped(2, ["de\t1", "it\t1"], warning), exit_code: 1 }
+      == grouped(2, ["de\t1", "it\t1"], [warning])
   })
 }
 
@@ -998,10 +1007,9 @@ test "JSON whose lines all end with CR alone is refused" with scenarios {
 test "a CR may be inside a JSON record, but a line that has two records is malformed"
     with scenarios {
   input = "\{\"id\":\r\"ann\"}\n\{\"id\":\"bob\"}\r\n\{\"id\":\"cy\"}\r\{\"id\":\"dee\"}\n"
-  warning = "uniques: -: skipped 1 malformed line, starting at line 3\n"
+  warning = malformed("-", lines: 1, first_line: 3)
   with_tool(() => {
-    expect run_command("-p 24 --format jsonl -f id -", input)
-      == CommandResult { ..counted(2, warning), exit_code: 1 }
+    expect run_command("-p 24 --format jsonl -f id -", input) == counted(2, [warning])
   })
 }
 

@@ -1,7 +1,11 @@
-// Tallies and logs for the tests of any module.
+// Makes tallies and logs, and reads logs, for the tests of any module. The helpers that run the
+// whole command are in main.tests, which alone can see `main`.
 import io
+import system { FakeDisk }
 import ./inputs { Input }
 import ./key_case { KeyCase }
+import ./logs { Fields }
+import ./outcomes { Skipped, Summary }
 import ./sketch { Secret, Sketch }
 import ./slot { Precision }
 import ./tally { Grouping, Tally }
@@ -19,4 +23,42 @@ pub fn empty_tally(
 pub fn save_log(name: Str, contents: [u8]) -> Input {
   io.save("./{name}", contents)
   Input.inspect(name, "./{name}")
+}
+
+pub fn nuls(count: Int) -> Text { "\0".repeat(count) }
+
+// A key may have a NUL, but not near the start of its log.
+pub fn after_blank_start(log: [u8]) -> List<u8> { concat(["\n".repeat(4096), log]) }
+
+pub const every_format: List<Fields> = [
+  :word(1, none),
+  :between_tabs(1, none),
+  :json_member("k", none),
+  :csv_column("k", none),
+]
+
+// Reads a log that has these contents, on a disk of its own. Returns what `show` makes of each
+// record's key and group, and which lines were skipped.
+pub fn scan_as<T: Owned>(
+  contents: [u8],
+  fields: Fields,
+  show: fn([u8], [u8]) -> T,
+) -> (List<T>, Summary) {
+  with Fs, Disk, FileInfo, FileControl = FakeDisk.new() {
+    var records = List<T>()
+    summary =
+      logs.read(save_log("log", contents), fields, (key, group) => records.push(show(key, group)))
+    (records, summary)
+  }
+}
+
+pub fn scan(contents: [u8], fields: Fields) -> (List<Text>, Summary) {
+  scan_as(contents, fields, (key, _) => key.utf8_lossy())
+}
+
+pub fn key_and_group(key: [u8], group: [u8]) -> Text { "{key.utf8_lossy()}/{group.utf8_lossy()}" }
+
+// What a summary says of the lines that have these numbers.
+pub fn skipped(numbers: [Int]) -> Skipped {
+  Skipped { lines: numbers.size, first_line: numbers.first() else 0 }
 }

@@ -3,17 +3,11 @@ import csv
 import json
 import system { FakeDisk, FakeStdin }
 import ./csv_model
+import ./helpers { after_blank_start, every_format, key_and_group, nuls, scan, scan_as, skipped }
 import ./outcomes { Skipped }
 import ./unusable { Unusable }
 
 with Fs, Disk, FileInfo, FileControl = FakeDisk.new()
-
-fn scan(contents: [u8], field: Fields) -> (List<Text>, Summary) {
-  io.save("log", contents)
-  var keys = List<Text>()
-  summary = find_keys(io.reader("log"), :stream, field, (key, _) => keys.push(key.utf8_lossy()))
-  (keys, summary)
-}
 
 test "words are separated by runs of blanks" {
   (keys, summary) = scan("a ann x\n  b \t bob\r\n\n \nc\nd\ne ann", :word(2, none))
@@ -41,13 +35,6 @@ test "an empty file has no keys" { expect scan("", :word(1, none)) == ([], Summa
 test "a compressed file is refused" {
   expect scan([0x1f, 0x8b, 8, 0, 'a', '\n'], :word(1, none)) fails Unusable.compressed
 }
-
-const every_format: List<Fields> = [
-  :word(1, none),
-  :between_tabs(1, none),
-  :json_member("k", none),
-  :csv_column("k", none),
-]
 
 // How each kind of compressed file begins.
 table Packer  | start_in_hex: Str {
@@ -108,7 +95,7 @@ test "no key is taken from UTF-16 or UTF-32 that begins with a byte-order mark o
 
 // A log that's cut short while its writer keeps its place, as by logrotate, begins with NULs.
 test "a log that begins with a hole is read" {
-  expect scan(concat([List.filled(100, u8(0)), "1 ann\n"]), :word(2, none)).0 == ["ann"]
+  expect scan("{nuls(100)}1 ann\n", :word(2, none)).0 == ["ann"]
 }
 
 test "a refused start is noticed even if a pipe delivers it a byte at a time"
@@ -195,9 +182,6 @@ test "a CSV file needs a header that has the field, unless it's empty" {
   ) fails Unusable.bad_header
 }
 
-// A key may have a NUL, but not near the start of its log.
-fn after_blank_start(log: [u8]) -> List<u8> { concat(["\n".repeat(4096), log]) }
-
 fn without_later_holes(cell: Str) -> Text {
   if cell.contains("\n\0") { without_later_holes(cell.replace("\n\0", "\n")) } else { copy cell }
 }
@@ -232,18 +216,11 @@ test "no damage to CSV loses every key without a report" (pieces: List<Piece>) {
   expect (keys.is_empty() and summary == Summary {}) == rows.trim().is_empty()
 }
 
-// Unlike `scan`, this keeps bytes that aren't UTF-8.
-fn keys_as_bytes(contents: [u8], field: Fields) -> List<List<u8>> {
-  io.save("log", contents)
-  var keys = List<List<u8>>()
-  _ = find_keys(io.reader("log"), :stream, field, (key, _) => keys.push(copy key))
-  keys
-}
-
 test "a word or a key between tabs may be any bytes, and keeps its case" {
   keys: List<List<u8>> = [['a', 0xfe], ['a', 0xff], ['A', 0xff], ['a', 0]]
   log = after_blank_start(keys.join("\n"))
-  expect keys_as_bytes(log, each(Fields.word(1, none), Fields.between_tabs(1, none))) == keys
+  fields = each(Fields.word(1, none), Fields.between_tabs(1, none))
+  expect scan_as(log, fields, (key, _) => copy key).0 == keys
 }
 
 test "JSON and CSV keys keep their case and their spaces" {
@@ -390,10 +367,6 @@ test "a later header has all of the first one's names, even those that are empty
     == (["N", "n "], Summary { malformed: Skipped { lines: 2, first_line: 2 } })
 }
 
-fn skipped(numbers: [Int]) -> Skipped {
-  Skipped { lines: numbers.size, first_line: numbers.first() else 0 }
-}
-
 // In these lines, % stands for a byte that isn't UTF-8.
 fn check_against_model(texts: [Text], max_lines: Int) {
   lines = texts.map(text => text.bytes.replace("%", [0xff]))
@@ -471,8 +444,6 @@ fn scan_or_refusal(contents: [u8], field: Fields) -> Scanned {
   :read(keys, summary)
 }
 
-fn nuls(count: Int) -> List<u8> { List.filled(count, u8(0)) }
-
 test "a hole changes nothing about a log, even one that's empty or refused" (
   pieces: List<LogPiece>,
   extra_nuls: u16,
@@ -488,7 +459,8 @@ test "a hole changes nothing about a log, even one that's empty or refused" (
 
   log = concat([start, pieces.map(piece => piece.bytes).join("")])
   field = each(every_format)
-  expect scan_or_refusal(nuls(4 + Int(extra_nuls)) + log, field) == scan_or_refusal(log, field)
+  expect scan_or_refusal(concat([nuls(4 + Int(extra_nuls)), log]), field)
+    == scan_or_refusal(log, field)
 }
 
 test "one to three NULs are a hole only if nothing follows them" {
@@ -520,7 +492,7 @@ test "logs with holes give the same keys joined as apart, once the start is past
 }
 
 test "a later hole is dropped from a CSV header, a row, a quoted cell and a line that's read again" {
-  hole = "\0".repeat(each(1, 100_000))
+  hole = nuls(each(1, 100_000))
   text = "k,n\n{hole}\u{feff}n,k\n{hole}1,\"a\n{hole}b\"\n2,\"stray\n{hole}3,c\0\n{hole}"
   expect scan(after_blank_start(text), :csv_column("k", none))
     == (["a\nb", "c\0"], Summary { malformed: Skipped { lines: 1, first_line: 4101 } })
@@ -542,7 +514,7 @@ test "an input is refused just if its first 4,096 bytes have a NUL, however they
   at = each(drawn, 4, 4095, 4096)
   var log = concat(["k\n", "1\n".repeat(3000)])
   log[at] = 0
-  Stdin.input.extend(nuls(each(0, 5000)) + copy log[..first_read])
+  Stdin.input.extend(concat([nuls(each(0, 5000)), log[..first_read]]))
   Stdin.after(1s, log[first_read..])
 
   var keys = 0
@@ -606,30 +578,18 @@ test "however its endings are mixed, a log gives no false key, and loses none wi
   expect (keys == written) == (summary.malformed.lines == 0)
 }
 
-// Returns each record as "key/group".
-fn scan_groups(contents: [u8], fields: Fields) -> (List<Text>, Summary) {
-  io.save("log", contents)
-  var records = List<Text>()
-  summary = find_keys(
-    io.reader("log"),
-    :stream,
-    fields,
-    (key, group) => records.push("{key.utf8_lossy()}/{group.utf8_lossy()}"),
-  )
-
-  (records, summary)
-}
-
 test "a record with no group has the empty one, and one with no key has none" {
   keyless = Summary { keyless: Skipped { lines: 1, first_line: 3 } }
-  expect scan_groups("x ann  de\nx bob\nx\n", :word(2, 3)) == (["ann/de", "bob/"], keyless)
-  expect scan_groups(" d e\tann\n\tbob\nfr\n", :between_tabs(2, 1))
+  expect scan_as("x ann  de\nx bob\nx\n", :word(2, 3), key_and_group)
+    == (["ann/de", "bob/"], keyless)
+  expect scan_as(" d e\tann\n\tbob\nfr\n", :between_tabs(2, 1), key_and_group)
     == (["ann/ d e", "bob/"], keyless)
-  expect scan_groups("g,k\n,bob\nfr,\n\"d,\r\ne\",ann\n", :csv_column("k", "g"))
+  expect scan_as("g,k\n,bob\nfr,\n\"d,\r\ne\",ann\n", :csv_column("k", "g"), key_and_group)
     == (["bob/", "ann/d,\ne"], keyless)
-  expect scan_groups(
+  expect scan_as(
     [`{"k":1,"g":"de"}`, `{"k":2}`, `{"g":"fr"}`].join("\n"),
     :json_member("k", "g"),
+    key_and_group,
   ) == (["1/de", "2/"], keyless)
 }
 
@@ -645,13 +605,14 @@ test "a JSON group is read as a key is" {
   )
 
   line = "\{\"k\":true,\"geo\":\{\"city\":{written}}}"
-  expect scan_groups(line, :json_member("k", "geo.city")) == (["true/{group}"], Summary {})
+  expect scan_as(line, :json_member("k", "geo.city"), key_and_group)
+    == (["true/{group}"], Summary {})
 }
 
 test "joined CSV files give the groups that were written" (files: List<CsvFile>) {
   records = files.flat_map(file => file.records().map(row => "{row.k.name}/{row.m.name}"))
   joined = files.map(file => file.contents()).join("")
-  expect scan_groups(joined, :csv_column("k", "m")) == (records, Summary {})
+  expect scan_as(joined, :csv_column("k", "m"), key_and_group) == (records, Summary {})
 }
 
 test "a CSV header has to have the group's field, even if there are no rows" {
@@ -706,6 +667,6 @@ test "of all the readings of a path, the first that finds a member is taken" (dr
 
   value = expected else ""
   line = nested(each(members, members.reversed()) + [("k", "1")])
-  expect scan_groups(line, :json_member("k", "a.b.c.d")) == (["1/{value}"], Summary {})
+  expect scan_as(line, :json_member("k", "a.b.c.d"), key_and_group) == (["1/{value}"], Summary {})
   expect scan(line, :json_member("a.b.c.d", none)).0.join("") == value
 }

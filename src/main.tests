@@ -5,7 +5,7 @@ import server/scenarios {
   run_command, start_command, write_file,
 }
 import sim
-import ./helpers { empty_tally }
+import ./helpers { empty_tally, nuls }
 import ./saving
 import ./sketch { Estimate }
 
@@ -210,8 +210,6 @@ test "a key counts once when logs with byte-order marks are joined, as by zcat" 
     expect run_command("-f 1 -", input: "\u{feff}ann GET\n\u{feff}ann PUT\n") == counted(1)
   })
 }
-
-fn nuls(count: Int) -> Text { "\0".repeat(count) }
 
 test "a key counts once in a log that rotation left with a hole" with scenarios {
   hole = nuls(each(8, 5000))

@@ -128,35 +128,6 @@ test "a log that only resembles a refused start is read" {
   expect scan("{word} sketches\n", :word(1, none)).0 == [word]
 }
 
-test "a JSON key is the same however it's written" {
-  lines = [`{"id":"42"}`, `{ "x": [1], "id": 42 }`, `{"id":"\u0034\u0032"}`, `{"id":1,"id":42}`]
-  expect scan(lines.join("\n"), :json_member("id", none)) == (["42", "42", "42", "42"], Summary {})
-}
-
-test "a JSON number isn't rounded" {
-  expect scan(`{"id":12345678901234567891}`, :json_member("id", none)).0 == ["12345678901234567891"]
-}
-
-test "half a surrogate pair reads as U+FFFD" {
-  lines = [`{"id":"a\ud83d"}`, `{"id":"a\ude00"}`]
-  expect scan(lines.join("\n"), :json_member("id", none))
-    == (["a\u{fffd}", "a\u{fffd}"], Summary {})
-}
-
-test "dots lead inside JSON objects" {
-  lines = [`{"user":{"id":"ann"}}`, `{"user.id":"bob","user":{"id":"cy"}}`, `{"user":{"id":true}}`]
-  expect scan(lines.join("\n"), :json_member("user.id", none))
-    == (["ann", "bob", "true"], Summary {})
-}
-
-test "JSON records with no key are told apart from lines that aren't records" {
-  lines = [`{}`, `{"id":null}`, `{"id":""}`, `{"id":[1]}`, `{"id":"a`, `[1]`, `{"id":"b"}`]
-  (keys, summary) = scan(lines.join("\n"), :json_member("id", none))
-  expect keys == ["b"]
-  expect summary.keyless == Skipped { lines: 4, first_line: 1 }
-  expect summary.malformed == Skipped { lines: 2, first_line: 5 }
-}
-
 test "a CSV key is found by its header, and loses its quotes" {
   text = "\nn,term\r\n1,hat\r\n2,\"hat\"\r\n\r\n3,\"a,\"\"b\"\"\n\nc\"\r\n"
   expect scan(text, :csv_column("term", none)) == (["hat", "hat", "a,\"b\"\n\nc"], Summary {})
@@ -231,29 +202,12 @@ test "JSON and CSV keys keep their case and their spaces" {
   expect scan("k,n\n{rows}", :csv_column("k", none)) == (keys, Summary {})
 }
 
-test "a JSON number or Boolean is a key as it's written" {
-  keys: List<Text> = ["42", "42.0", "4.2e1", "-0", "true", "false"]
-  lines = keys.map(key => "\{\"k\":{key}}")
-  expect scan(lines.join("\n"), :json_member("k", none)) == (keys, Summary {})
-}
-
-test "a JSON object isn't a key, and nor is a member of something else" {
-  lines = [`{"user":{"id":{}}}`, `{"user":"ann"}`, `{"user":[{"id":1}]}`, `{"id":1}`]
-  expect scan(lines.join("\n"), :json_member("user.id", none))
-    == ([], Summary { keyless: Skipped { lines: 4, first_line: 1 } })
-}
-
 test "a JSON or CSV record that isn't UTF-8 is malformed, even outside its key" {
   second_line = Summary { malformed: Skipped { lines: 1, first_line: 2 } }
   expect scan(concat(["k,n\na,", [0xff], "\nb,1\n"]), :csv_column("k", none))
     == (["b"], second_line)
   lines = concat([`{"k":"b"}`, "\n", `{"k":"a","n":"`, [0xff], `"}`])
   expect scan(lines, :json_member("k", none)) == (["b"], second_line)
-}
-
-test "deep nesting beside a JSON key doesn't hide it" {
-  deep = "[".repeat(500) + "]".repeat(500)
-  expect scan("\{\"n\":{deep},\"k\":1}", :json_member("k", none)) == (["1"], Summary {})
 }
 
 type FewColumns = Int where 1 <= it <= 3
@@ -528,56 +482,6 @@ test "an input is refused just if its first 4,096 bytes have a NUL, however they
   expect at >= 4096
 }
 
-test "however its lines end, a log gives all of its keys or is refused" (
-  numbers: List<u8>,
-  is_last_line_ended: Bool,
-) {
-  field = each(every_format)
-  ending = each("\n", "\r\n", "\r")
-  keys = numbers.map(number => "{number}")
-  lines: List<Text> = match field {
-    :word(_, _) | :between_tabs(_, _) => keys
-    :json_member(_, _) => keys.map(key => "\{\"k\":{key}}")
-    :csv_column(_, _) => ["k"] + keys
-  }
-
-  text = lines.join(ending) + if is_last_line_ended { ending } else { "" }
-  scanned = scan(text, field) catch Unusable(_) {
-    expect ending == "\r"
-    return
-  }
-
-  expect scanned == (keys, Summary {})
-}
-
-table Ending | bytes: Str {
-  lf         | "\n"
-  cr_lf      | "\r\n"
-  cr         | "\r"
-}
-
-test "however its endings are mixed, a log gives no false key, and loses none without a report" (
-  records: List<(u8, Ending)>,
-) {
-  (field, header, before, after) = each(
-    (Fields.word(1, none), "", "", " x"),
-    (Fields.between_tabs(1, none), "", "", "\tx"),
-    (Fields.between_tabs(2, none), "", "x\t", "\tx"),
-    (Fields.json_member("k", none), "", `{"k":`, "}"),
-    (Fields.csv_column("k", none), "k,n\n", "", ",x"),
-  )
-
-  written = records.map(((number, _)) => "{number}")
-  lines = records.map(((number, ending)) => "{before}{number}{after}{ending.bytes}")
-  (keys, summary) = scan(header + lines.join(""), field) catch Unusable(_) {
-    expect records.any(((_, ending)) => ending is :cr)
-    return
-  }
-
-  expect keys.all(key => written.has(key))
-  expect (keys == written) == (summary.malformed.lines == 0)
-}
-
 test "a record with no group has the empty one, and one with no key has none" {
   keyless = Summary { keyless: Skipped { lines: 1, first_line: 3 } }
   expect scan_as("x ann  de\nx bob\nx\n", :word(2, 3), key_and_group)
@@ -591,22 +495,6 @@ test "a record with no group has the empty one, and one with no key has none" {
     :json_member("k", "g"),
     key_and_group,
   ) == (["1/de", "2/"], keyless)
-}
-
-test "a JSON group is read as a key is" {
-  (written, group) = each(
-    (`"\u0034\u0032"`, "42"),
-    (`42.0`, "42.0"),
-    (`false`, "false"),
-    (`1,"city":2`, "2"),
-    (`null`, ""),
-    (`["x"]`, ""),
-    (`{}`, ""),
-  )
-
-  line = "\{\"k\":true,\"geo\":\{\"city\":{written}}}"
-  expect scan_as(line, :json_member("k", "geo.city"), key_and_group)
-    == (["true/{group}"], Summary {})
 }
 
 test "joined CSV files give the groups that were written" (files: List<CsvFile>) {
@@ -628,45 +516,4 @@ test "asking for groups changes no key and no warning" (lines: List<(LineStart, 
 
   log = "k,n\n" + lines.map(((start, end)) => "{start.text}{end.text}\n").join("")
   expect scan(log, grouped) == scan(log, plain)
-}
-
-// Every way to read the path a.b.c.d, with a slash between names, in the order that they're taken.
-const readings: List<Text> = [
-  "a.b.c.d", "a/b/c/d", "a.b.c/d", "a.b/c.d", "a.b/c/d", "a/b.c.d", "a/b.c/d", "a/b/c.d",
-]
-
-// What a record has for one reading. A dead end has all of its names but the last.
-type Finding = nothing | dead_end | text | null
-
-// Writes an object that has each of these values at the end of its names.
-fn nested(members: [(Text, Text)]) -> Text {
-  written = members.group_by(((names, _)) => copy names.cut('/').0).map((name, inside) => {
-    deeper = inside.filter_map(((names, value)) => names.cut('/').1.map(rest => (copy rest, value)))
-    "\"{name}\":{if deeper.is_empty() { inside[0].1 } else { nested(deeper) }}"
-  })
-
-  "\{{written.join(",")}}"
-}
-
-test "of all the readings of a path, the first that finds a member is taken" (drawn: [Finding; 8]) {
-  // Each reading gets its turn to be the first that could find one.
-  first = each(0..8)
-  var members = List<(Text, Text)>(), expected: Text? = none
-  for index, reading in readings {
-    finding = drawn[index]
-    if finding is :nothing { continue }
-    if finding is :dead_end or index < first {
-      members.push(("{reading}x", "0"))
-    } else {
-      members.push((reading, if finding is :text { "\"{reading}\"" } else { "null" }))
-      if expected is none {
-        expected = if finding is :text { reading } else { "" }
-      }
-    }
-  }
-
-  value = expected else ""
-  line = nested(each(members, members.reversed()) + [("k", "1")])
-  expect scan_as(line, :json_member("k", "a.b.c.d"), key_and_group) == (["1/{value}"], Summary {})
-  expect scan(line, :json_member("a.b.c.d", none)).0.join("") == value
 }

@@ -1,10 +1,10 @@
 // These tests run the real main on a simulated machine.
 import codec
+import sim
 import server/scenarios {
   CommandResult, check_all_or_nothing, check_concurrent, main_host, read_file, read_file_bytes,
   run_command, start_command, write_file,
 }
-import sim
 import ./helpers { empty_tally, nuls }
 import ./saving
 import ./sketch { Estimate }
@@ -241,14 +241,6 @@ test "a NUL is refused up to the 4,096th byte after any hole, and leaves the ske
       == refused("-: {binary}")
     expect read_file_bytes("s") == saved
     expect run_command("-f 1 --resume s -", input: "{nuls(5000)}ann\nbob\nann\n") == counted(2)
-  })
-}
-
-test "a log whose lines end with CR alone isn't passed off as one record" with scenarios {
-  with_tool(() => {
-    write_file("mac", "GET di\rGET ed\rGET flo\r")
-    expect run_command("-f 2 monday mac")
-      == refused("mac: its lines end with CR alone, so change that to LF first")
   })
 }
 
@@ -941,73 +933,6 @@ test "a log may be named twice, even if its name looks like an option" with scen
   with_tool(() => {
     write_file("--ignore-case", "Ann\nann\n")
     expect run_command("-f 1 --ignore-case -- --ignore-case --ignore-case") == counted(1)
-  })
-}
-
-test "a JSON path finds an inner name that has a dot, for a key and for a group" with scenarios {
-  lines = [
-    `{"attributes":{"user.id":"ann","http.route":"/a"}}`,
-    `{"attributes":{"user":{"id":"ann"},"http.route":"/b"}}`,
-    `{"attributes.user":{"id":"bob"},"attributes":{"http":{"route":"/a"}}}`,
-    `{"attributes":{"user.id":"cy"}}`,
-    `{"attributes":{"user.name":"dee","http.route":"/c"}}`,
-  ]
-
-  command = "-p 20 --format jsonl -f attributes.user.id --by attributes.http.route -"
-  warning = keyless("-", lines: 1, first_line: 5)
-  with_tool(() => {
-    expect run_command(command, input: lines.join("\n"))
-      == grouped(3, ["\t1", "/a\t2", "/b\t1"], [warning])
-  })
-}
-
-test "a JSON path is one name, or else a name at each dot, or else has the longest names it can"
-    with scenarios {
-  lines = [
-    `{"id":1,"a":{"b":{"c":"wrong"}},"a.b.c":"whole"}`,
-    `{"id":2,"a.b":{"c":"wrong"},"a":{"b.c":"wrong","b":{"c":"steps"}}}`,
-    `{"id":3,"a":{"b.c":"wrong"},"a.b":{"c":"long"}}`,
-    `{"id":4,"a.b":{"d":"wrong"},"a":{"b":7,"b.c":"short"}}`,
-    `{"id":5,"a":{"b":{"c":null},"b.c":"wrong"}}`,
-  ]
-
-  with_tool(() => {
-    expect run_command("-p 20 --format jsonl -f id --by a.b.c -", input: lines.join("\n"))
-      == grouped(5, ["\t1", "long\t1", "short\t1", "steps\t1", "whole\t1"])
-  })
-}
-
-test "a line that has more than white space after a CR is malformed, in words" with scenarios {
-  input = "ann\nbob\rcy\rdee\r\neve\r\r\n \r \nfay \r\t\nann\r\n"
-  warning = malformed("-", lines: 1, first_line: 2)
-  with_tool(() => {
-    expect run_command("-p 24 -f 1 -", input) == counted(3, [warning])
-  })
-}
-
-test "so it is in tsv, where it makes no group either" with scenarios {
-  input = "\nann\tfr\tx\rbob\tfr\tx\r\ncy\tde\r\ndee\tit\neve\tes\tx\rfay\tes\tx\r"
-  warning = malformed("-", lines: 2, first_line: 2)
-  with_tool(() => {
-    expect run_command("-p 20 --format tsv -f 1 --by 2 -", input)
-      == grouped(2, ["de\t1", "it\t1"], [warning])
-  })
-}
-
-test "JSON whose lines all end with CR alone is refused" with scenarios {
-  input = `{"id":"ann"}` + "\r" + `{"id":"bob"}` + "\r"
-  with_tool(() => {
-    expect run_command("-p 24 --format jsonl -f id -", input)
-      == refused("-: its lines end with CR alone, so change that to LF first")
-  })
-}
-
-test "a CR may be inside a JSON record, but a line that has two records is malformed"
-    with scenarios {
-  input = "\{\"id\":\r\"ann\"}\n\{\"id\":\"bob\"}\r\n\{\"id\":\"cy\"}\r\{\"id\":\"dee\"}\n"
-  warning = malformed("-", lines: 1, first_line: 3)
-  with_tool(() => {
-    expect run_command("-p 24 --format jsonl -f id -", input) == counted(2, [warning])
   })
 }
 

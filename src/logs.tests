@@ -2,7 +2,7 @@ import codec
 import csv
 import json
 import system { FakeDisk, FakeStdin }
-import ./csv_model
+import ./csv_rows { LineEnd, LineStart }
 import ./helpers { after_blank_start, every_format, key_and_group, nuls, scan, scan_as, skipped }
 import ./outcomes { Skipped }
 import ./unusable { Unusable }
@@ -128,31 +128,6 @@ test "a log that only resembles a refused start is read" {
   expect scan("{word} sketches\n", :word(1, none)).0 == [word]
 }
 
-test "a CSV key is found by its header, and loses its quotes" {
-  text = "\nn,term\r\n1,hat\r\n2,\"hat\"\r\n\r\n3,\"a,\"\"b\"\"\n\nc\"\r\n"
-  expect scan(text, :csv_column("term", none)) == (["hat", "hat", "a,\"b\"\n\nc"], Summary {})
-}
-
-test "every line of a bad CSV row is counted as skipped" {
-  text = "n,term\n1,\n2\n3,a,b\n4,hat\n5,\"cut\n6,\"x\" y\n7,cap\n8,\"open\n9,kept\n"
-  (keys, summary) = scan(text, :csv_column("term", none))
-  expect keys == ["hat", "cap", "kept"]
-  expect summary.keyless == Skipped { lines: 1, first_line: 2 }
-  expect summary.malformed == Skipped { lines: 5, first_line: 3 }
-}
-
-test "a CSV file needs a header that has the field, unless it's empty" {
-  expect scan("", :csv_column("term", none)) == ([], Summary {})
-  expect scan("n,word\n", :csv_column("term", none)) fails Unusable.no_such_column
-  expect scan("term,term\na,b\n", :csv_column("term", none)) fails Unusable.bad_header
-  expect scan("term,\"n\na,b\n", :csv_column("term", none)) fails Unusable.bad_header
-  expect scan("\"n\nterm\n\"a\"\n", :csv_column("term", none)) fails Unusable.bad_header
-  expect scan(
-    "term,\"{"\n".repeat(10_000)}\"\n",
-    :csv_column("term", none),
-  ) fails Unusable.bad_header
-}
-
 fn without_later_holes(cell: Str) -> Text {
   if cell.contains("\n\0") { without_later_holes(cell.replace("\n\0", "\n")) } else { copy cell }
 }
@@ -170,21 +145,6 @@ test "whatever text is written as a key is read back" (keys: List<Text>) {
 
   lines = keys.map(key => json.object().text("key", key).finish())
   expect scan(lines.join("\n"), :json_member("key", none)).0 == expected
-}
-
-table Piece | bytes: Str {
-  letter    | "k"
-  comma     | ","
-  quote     | "\""
-  space     | " "
-  lf        | "\n"
-  cr        | "\r"
-}
-
-test "no damage to CSV loses every key without a report" (pieces: List<Piece>) {
-  rows = pieces.map(piece => piece.bytes).join("")
-  (keys, summary) = scan("k,n\n{rows}", :csv_column("k", none))
-  expect (keys.is_empty() and summary == Summary {}) == rows.trim().is_empty()
 }
 
 test "a word or a key between tabs may be any bytes, and keeps its case" {
@@ -276,119 +236,6 @@ test "logs that are joined have the keys that they have apart" (logs: List<List<
   field = each(Fields.word(1, none), Fields.between_tabs(1, none), Fields.json_member("k", none))
   texts = logs.map(pieces => pieces.map(piece => piece.bytes).join("") + "\n")
   expect scan(texts.join(""), field).0 == texts.flat_map(text => scan(text, field).0)
-}
-
-// The columns are k, m and n, so a row may have some of their names as its cells.
-type Cell = k | m | n | ann | bob
-type Order = kmn | knm | mkn | mnk | nkm | nmk
-data Record { k: Cell, m: Cell, n: Cell }
-data CsvFile { order: Order, has_mark: Bool, has_quotes: Bool, has_cr: Bool, rows: List<Record> }
-
-const header_row = Record { k: :k, m: :m, n: :n }
-
-// A row that has all three names can't be told from a header.
-fn CsvFile.records(self) -> List<Record> {
-  @rows.filter(row => not [Cell.k, :m, :n].all(name => [row.k, row.m, row.n].has(name)))
-}
-
-fn CsvFile.contents(self) -> Text {
-  var text = if @has_mark { "\u{feff}" } else { "" }
-  for row in [header_row] + @records() {
-    cells = @order.name.bytes.map(column => {
-      cell = if column == 'k' { row.k } else if column == 'm' { row.m } else { row.n }
-      if @has_quotes { "\"{cell.name}\"" } else { "{cell.name}" }
-    })
-
-    text.add(cells.join(",") + if @has_cr { "\r\n" } else { "\n" })
-  }
-
-  text
-}
-
-test "CSV files give the keys that were written, joined or apart" (files: List<CsvFile>) {
-  keys = files.flat_map(file => file.records().map(row => "{row.k.name}"))
-  texts = files.map(file => file.contents())
-  expect scan(texts.join(""), :csv_column("k", none)) == (keys, Summary {})
-  expect texts.flat_map(text => scan(text, :csv_column("k", none)).0) == keys
-}
-
-test "a later header has all of the first one's names, even those that are empty or span lines" {
-  expect scan("k,,\n1,,\n,,k\n,,2\nk,k,\n,,3\n", :csv_column("k", none))
-    == (["1", "2", "3"], Summary { keyless: Skipped { lines: 1, first_line: 5 } })
-  expect scan("k,\"a\nb\"\n1,x\n\"a\nb\",k\nx,2\n", :csv_column("k", none))
-    == (["1", "2"], Summary {})
-  expect scan("k,n\nn,k,k\nk\nN,k\nn ,k\n", :csv_column("k", none))
-    == (["N", "n "], Summary { malformed: Skipped { lines: 2, first_line: 2 } })
-}
-
-// In these lines, % stands for a byte that isn't UTF-8.
-fn check_against_model(texts: [Text], max_lines: Int) {
-  lines = texts.map(text => text.bytes.replace("%", [0xff]))
-  io.save("log", concat(["k,n\r\n", lines.flat_map(line => concat([line, "\r\n"]))]))
-  var keys = List<Text>()
-  summary = csv_records.read(
-    Lines.new(io.reader("log"), :stream),
-    Wanted { key: "k", by: none },
-    (key, _) => keys.push(key.utf8_lossy()),
-    max_lines,
-  )
-
-  model = csv_model.read_body(lines, max_lines)
-  expect keys == model.keys
-  expect summary == Summary { keyless: skipped(model.keyless), malformed: skipped(model.malformed) }
-}
-
-// The start and the end of a line are drawn apart, so that rows often span lines.
-table LineStart | text: Str {
-  nothing       | ""
-  blank         | " "
-  key           | "ann"
-  name          | "k"
-  other_name    | "n"
-  marked        | "\u{feff}n"
-  marked_quote  | "\u{feff}\"bob\""
-  opens         | "\"cy"
-  closes        | "di\""
-  quote         | "\""
-  two_quotes    | "\"\""
-  not_utf8      | "%"
-  cr            | "a\rb"
-}
-
-table LineEnd | text: Str {
-  nothing     | ""
-  cell        | ",x"
-  name        | ",k"
-  other_name  | ",n"
-  quoted      | ",\"x\""
-  opens       | ",\"x"
-  closes      | ",x\""
-  extra_cell  | ",x,y"
-  extra_opens | ",x,\"y"
-  cr          | "\r"
-}
-
-test "damaged CSV is read as a plain model reads it" (lines: List<(Bool, LineStart, LineEnd)>) {
-  texts = lines.map(((has_hole, start, end)) => {
-    "{if has_hole { "\0\0" } else { "" }}{start.text}{end.text}"
-  })
-
-  check_against_model(texts, each(2, 3, 10_000))
-}
-
-// The parser reports only one of a row's faults, and invalid quoting has to be the one.
-test "a row with several faults is read again only if its quoting is one of them" {
-  first = each(`a,"x`, `%,"x`, "a\rb,\"x", `a,b,c,"x`, `a"b,"x`)
-  last = each(`y"`, `%"`, `y"z`, `y",z`, `y",z,z"z`, `y",z,"z"z`, "y\"\r", `y,"z`, `y","z`)
-  check_against_model([first, "\u{feff}ann,1", " ", last, `bob"`, "cy,1"], each(4, 10_000))
-}
-
-test "no good row is lost to a stray quote before it" (numbers: List<u8>, start: LineStart) {
-  keys = numbers.map(number => "{number}")
-  other = each("x", `"x"`, `""`, "\"x\ny\"")
-  rows = keys.map(key => "{key},{other}\n").join("")
-  expect scan("k,n\n{start.text},\"stray\n{rows}", :csv_column("k", none))
-    == (keys, Summary { malformed: Skipped { lines: 1, first_line: 2 } })
 }
 
 type Scanned = read(List<Text>, Summary) | refused(Unusable)
@@ -495,16 +342,6 @@ test "a record with no group has the empty one, and one with no key has none" {
     :json_member("k", "g"),
     key_and_group,
   ) == (["1/de", "2/"], keyless)
-}
-
-test "joined CSV files give the groups that were written" (files: List<CsvFile>) {
-  records = files.flat_map(file => file.records().map(row => "{row.k.name}/{row.m.name}"))
-  joined = files.map(file => file.contents()).join("")
-  expect scan_as(joined, :csv_column("k", "m"), key_and_group) == (records, Summary {})
-}
-
-test "a CSV header has to have the group's field, even if there are no rows" {
-  expect scan("k,n\n", :csv_column("k", "g")) fails Unusable.no_group_column
 }
 
 test "asking for groups changes no key and no warning" (lines: List<(LineStart, LineEnd)>) {

@@ -115,79 +115,6 @@ test "each file's skipped lines are reported under its own name" with scenarios 
   })
 }
 
-test "each CSV file has its own header" with scenarios {
-  with_tool(() => {
-    write_file("a.csv", "user,page\nann,1\nbob,1\n")
-    write_file("b.csv", "page,user\n1,bob\n1,cy\n")
-    expect run_command("-f user --format csv a.csv b.csv") == counted(3)
-    write_file("twice.csv", "user,user\ndi,ed\n")
-    expect run_command("-f user --format csv a.csv twice.csv")
-      == refused("twice.csv: its header isn't valid CSV, or repeats a name")
-    expect run_command("-f user --format csv a.csv monday")
-      == refused("monday: its header doesn't have that field")
-  })
-}
-
-test "joined CSV files each follow their own header" with scenarios {
-  with_tool(() => {
-    joined = "user,page\nann,/a\nbob,/a\npage,user\n/b,ann\n/c,bob\n"
-    expect run_command("-f user --format csv -", input: joined) == counted(2)
-
-    marked = "user,page\nann,/a\nbob,/a\n\u{feff}page,\"user\"\r\n/b,ann\r\n/c,bob\r\n"
-      + "user,page\ncy,/d\nann,user\n"
-    expect run_command("-f user --format csv -", input: marked) == counted(3)
-  })
-}
-
-test "a stray quote in CSV costs only its own line, if nothing closes it validly" with scenarios {
-  with_tool(() => {
-    write_file(
-      "q.csv",
-      """
-        user,q
-        ann,"red shoes
-        bob,boots
-        cy,"hats, red"
-        dee,"two
-        lines"
-        eve,"open
-        q,user
-        socks,fay
-        caps,bob
-
-        """,
-    )
-    expect run_command("-f user --format csv q.csv")
-      == counted(4, [malformed("q.csv", lines: 2, first_line: 2)])
-  })
-}
-
-// README.md gives this as a limit, since the input can't settle where such a cell ends.
-test "a later cell that begins with a line break closes a stray quote" with scenarios {
-  with_tool(() => {
-    write_file("q.csv", "id,note\nann,\"red shoes\nbob,ok\ncy,\"\nthanks\"\n")
-    warning = malformed("q.csv", lines: 1, first_line: 5)
-    expect run_command("-f id --format csv q.csv") == counted(1, [warning])
-  })
-}
-
-test "a CSV row with valid quoting and too many cells is skipped whole" with scenarios {
-  with_tool(() => {
-    write_file("q.csv", "user,q\nann,\"one\nbob,two\nthree\",extra\nuser,user\ncy,hats\n")
-    expect run_command("-f user --format csv q.csv")
-      == counted(2, [malformed("q.csv", lines: 3, first_line: 2)])
-  })
-}
-
-test "a CSV row may have 10,000 lines, but no more" with scenarios {
-  breaks = "\n".repeat(9998)
-  with_tool(() => {
-    write_file("q.csv", "user,q\nann,\"x{breaks}bob,y\nz\"\ncy,\"x{breaks}dee,y\neve,y\nz\"\n")
-    expect run_command("-f user --format csv q.csv")
-      == counted(3, [malformed("q.csv", lines: 2, first_line: 10_002)])
-  })
-}
-
 test "there's no count if a file can't be read" with scenarios {
   with_tool(() => {
     write_file("old.gz", [0x1f, 0x8b, 8])
@@ -473,16 +400,6 @@ test "a key counts once in each of its groups, and once in the total" with scena
 
     joined = "ann de\n".repeat(600) + "{nuls(8)}ann de\nbob fr\n"
     expect run_command("-p 20 -f 1 --by 2 -", input: joined) == grouped(2, ["de\t1", "fr\t1"])
-  })
-}
-
-test "a CSV file without the group's field fails the run" with scenarios {
-  with_tool(() => {
-    write_file("a.csv", "user,day\nann,1\n")
-    write_file("b.csv", "user,page\nbob,1\n")
-    expect run_command("--format csv -f user --by day --save s a.csv b.csv")
-      == refused("b.csv: its header doesn't have that field for --by")
-    expect read_file_bytes("s") is none
   })
 }
 

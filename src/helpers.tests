@@ -56,6 +56,13 @@ pub fn scan(contents: [u8], fields: Fields) -> (List<Text>, Summary) {
   scan_as(contents, fields, (key, _) => key.utf8_lossy())
 }
 
+// Reads standard input, which the test provides, and passes on each key and group as it's found.
+pub fn scan_stdin(fields: Fields, found: fn([u8], [u8])) {
+  with Fs, Disk, FileInfo, FileControl = FakeDisk.new() {
+    _ = logs.read(Input.inspect("-", none), fields, found)
+  }
+}
+
 pub fn key_and_group(key: [u8], group: [u8]) -> Text { "{key.utf8_lossy()}/{group.utf8_lossy()}" }
 
 // What a summary says of the lines that have these numbers.

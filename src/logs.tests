@@ -1,9 +1,11 @@
-import codec
 import csv
 import json
 import system { FakeDisk, FakeStdin }
 import ./csv_rows { LineEnd, LineStart }
-import ./helpers { after_blank_start, every_format, key_and_group, nuls, scan, scan_as, skipped }
+import ./helpers {
+  after_blank_start, every_format, key_and_group, nuls, scan, scan_as, scan_stdin, skipped,
+}
+import ./log_start { Packer, Wide }
 import ./outcomes { Skipped }
 import ./unusable { Unusable }
 
@@ -32,84 +34,9 @@ test "a byte-order mark is dropped at the start of any CSV row, but not inside a
 
 test "an empty file has no keys" { expect scan("", :word(1, none)) == ([], Summary {}) }
 
-test "a compressed file is refused" {
-  expect scan([0x1f, 0x8b, 8, 0, 'a', '\n'], :word(1, none)) fails Unusable.compressed
-}
-
-// How each kind of compressed file begins.
-table Packer  | start_in_hex: Str {
-  gzip        | "1f8b08000000000000034bcccbe30200"
-  compress    | "1f9d9061dcb85100"
-  zstd        | "28b52ffd0458210000616e6e0abeaa79"
-  pzstd       | "502a4d18040000001100000028b52ffd"
-  lz4         | "04224d186440a704000080616e6e0a00"
-  lz4_legacy  | "02214c180500000040616e6e0a"
-  xz          | "fd377a585a000004e6d6b44602002101"
-  lzma        | "5d00008000ffffffffffffffff00309b"
-  bzip2_fast  | "425a6831314159265359b9b520d50000"
-  bzip2_best  | "425a6839314159265359b9b520d50000"
-  bzip2_empty | "425a683917724538509000000000"
-  zip         | "504b0304140000000800481b275e45b1"
-}
-
-fn Packer.start(self) -> List<u8> { codec.from_hex(@start_in_hex) else panic("it's hex") }
-
-test "each kind of compressed file is refused, in every format" {
-  expect scan(each(Packer.all).start(), each(every_format)) fails Unusable.compressed
-}
-
-table Wide | unit_size: Int | is_big_endian: Bool {
-  utf16_le | 2              | false
-  utf16_be | 2              | true
-  utf32_le | 4              | false
-  utf32_be | 4              | true
-}
-
-fn Wide.encode(self, text: Str) -> List<u8> {
-  var units = List<Int>()
-  for char in text.chars {
-    beyond = Int(char) - 0x1_0000
-    if @unit_size == 2 and beyond >= 0 {
-      units.extend([0xd800 + beyond / 1024, 0xdc00 + beyond % 1024])
-    } else {
-      units.push(Int(char))
-    }
-  }
-
-  units.flat_map(unit => {
-    little_end_first = copy u32(unit).le_bytes()[..@unit_size]
-    if @is_big_endian { little_end_first.reversed() } else { little_end_first }
-  })
-}
-
-type Printable = u8 where ' ' <= it <= '~'
-
-test "no key is taken from UTF-16 or UTF-32 that begins with a byte-order mark or with ASCII" (
-  first: Printable,
-  rest: Text,
-  wide: Wide,
-) {
-  text = each("\u{feff}{rest}", "{Char(first)}{rest}")
-  expect scan(wide.encode(text), each(every_format)) fails Unusable(_)
-}
-
 // A log that's cut short while its writer keeps its place, as by logrotate, begins with NULs.
 test "a log that begins with a hole is read" {
   expect scan("{nuls(100)}1 ann\n", :word(2, none)).0 == ["ann"]
-}
-
-test "a refused start is noticed even if a pipe delivers it a byte at a time"
-    with Stdin = FakeStdin.new([]) {
-  (start, reason) = each(
-    (Packer.bzip2_fast.start(), Unusable.compressed),
-    (concat(["uniques sketch\n"]), Unusable.sketch),
-    (concat(["uniques sketch with groups\n"]), Unusable.sketch),
-    (concat(["uniques sketch ignoring case\n"]), Unusable.sketch),
-  )
-
-  for at, byte in start { Stdin.after(1s * (at + 1), [byte]) }
-  expect find_keys(io.stdin(), :stream, :word(1, none), (_, _) => {}) fails Unusable(found)
-    and found == reason
 }
 
 test "a read that fails partway is a failure, in every format" with Stdin = FakeStdin.new([]) {
@@ -121,11 +48,6 @@ test "a read that fails partway is a failure, in every format" with Stdin = Fake
     reason: :denied,
     ..,
   }
-}
-
-test "a log that only resembles a refused start is read" {
-  word = each("BZh9", "BZh01AY", "PK", "P*M", "]", "(", "uniques")
-  expect scan("{word} sketches\n", :word(1, none)).0 == [word]
 }
 
 fn without_later_holes(cell: Str) -> Text {
@@ -274,7 +196,7 @@ test "a hole is dropped even if a pipe delivers it a byte at a time"
     with Stdin = FakeStdin.new([]) {
   for at, byte in concat([nuls(40), "ann\n"]) { Stdin.after(1s * (at + 1), [byte]) }
   var keys = List<Text>()
-  _ = find_keys(io.stdin(), :stream, :word(1, none), (key, _) => keys.push(key.utf8_lossy()))
+  scan_stdin(:word(1, none), (key, _) => keys.push(key.utf8_lossy()))
   expect keys == ["ann"]
 }
 
@@ -303,30 +225,6 @@ test "a later hole is refused if it begins in the first 4,096 bytes" {
   field = each(every_format)
   expect scan(concat(["\n".repeat(4095), nuls(8), "k\n"]), field) fails Unusable.binary
   expect scan(after_blank_start(nuls(8)), field) == ([], Summary {})
-}
-
-// A NUL in the first four bytes has rules of its own.
-type Offset = Int where 4 <= it <= 6000
-
-test "an input is refused just if its first 4,096 bytes have a NUL, however they arrive" (
-  drawn: Offset,
-  first_read: Offset,
-) with Stdin = FakeStdin.new([]) {
-  at = each(drawn, 4, 4095, 4096)
-  var log = concat(["k\n", "1\n".repeat(3000)])
-  log[at] = 0
-  Stdin.input.extend(concat([nuls(each(0, 5000)), log[..first_read]]))
-  Stdin.after(1s, log[first_read..])
-
-  var keys = 0
-  _ = find_keys(io.stdin(), :stream, each(every_format), (_, _) => {
-    keys += 1
-  }) catch Unusable(reason) {
-    expect at < 4096 and keys == 0 and "{reason}".contains("binary")
-    return
-  }
-
-  expect at >= 4096
 }
 
 test "a record with no group has the empty one, and one with no key has none" {

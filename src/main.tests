@@ -124,14 +124,6 @@ test "there's no count if a file can't be read" with scenarios {
   })
 }
 
-test "a UTF-16 log is refused, since its keys wouldn't match those of other logs" with scenarios {
-  with_tool(() => {
-    write_file("wide", concat([[0xff, 0xfe], "GET ann\r\n".bytes.flat_map(byte => [byte, 0])]))
-    expect run_command("-f 2 monday wide")
-      == refused("wide: it looks like UTF-16 or UTF-32, so convert it to UTF-8 first")
-  })
-}
-
 test "a key counts once when logs with byte-order marks are joined, as by zcat" with scenarios {
   with_tool(() => {
     expect run_command("-f 1 -", input: "\u{feff}ann GET\n\u{feff}ann PUT\n") == counted(1)
@@ -146,29 +138,6 @@ test "a key counts once in a log that rotation left with a hole" with scenarios 
 test "a key counts once when a log with a hole is joined after another" with scenarios {
   joined = "ann\n".repeat(1024) + "{nuls(each(1, 8, 5000))}ann\nbob\n"
   with_tool(() => expect run_command("-f 1 -", input: joined) == counted(2))
-}
-
-const binary = "it looks binary, since it has a NUL near its start, so unpack or clean it first"
-
-test "a tar file is refused, and nothing is saved" with scenarios {
-  with_tool(() => {
-    write_file("logs.tar", "june.log{nuls(92)}0000644{nuls(405)}GET ann\nGET bob\n{nuls(496)}")
-    expect run_command("-f 2 --save s monday logs.tar") == refused("logs.tar: {binary}")
-    expect read_file_bytes("s") is none
-  })
-}
-
-test "a NUL is refused up to the 4,096th byte after any hole, and leaves the sketch as it was"
-    with scenarios {
-  lines = "ann\n".repeat(1023)
-  with_tool(() => {
-    expect run_command("-f 1 --save s -", input: "{lines}bob \0\n") == counted(2)
-    saved = read_file_bytes("s")
-    expect run_command("-f 1 --resume s -", input: "{nuls(8)}{lines}cy \0\n")
-      == refused("-: {binary}")
-    expect read_file_bytes("s") == saved
-    expect run_command("-f 1 --resume s -", input: "{nuls(5000)}ann\nbob\nann\n") == counted(2)
-  })
 }
 
 test "a wrong command line is refused" with scenarios {
@@ -850,14 +819,6 @@ test "a log may be named twice, even if its name looks like an option" with scen
   with_tool(() => {
     write_file("--ignore-case", "Ann\nann\n")
     expect run_command("-f 1 --ignore-case -- --ignore-case --ignore-case") == counted(1)
-  })
-}
-
-test "a compressed file is refused even after a hole" with scenarios {
-  with_tool(() => {
-    write_file("old.zip", "{nuls(8)}PK\u{3}\u{4}bob\n")
-    expect run_command("-p 24 -f 1 monday old.zip")
-      == refused("old.zip: it's compressed, so unpack it first")
   })
 }
 

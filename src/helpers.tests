@@ -30,6 +30,15 @@ pub fn nuls(count: Int) -> Text { "\0".repeat(count) }
 // A key may have a NUL, but not near the start of its log.
 pub fn after_blank_start(log: [u8]) -> List<u8> { concat(["\n".repeat(4096), log]) }
 
+// What generated logs are made of. Their records have a key in every format but CSV.
+pub table LogPiece | bytes: Str {
+  mark             | "\u{feff}"
+  record           | `{"k":1}`
+  tab              | "\t"
+  lf               | "\n"
+  cr_lf            | "\r\n"
+}
+
 pub const every_format: List<Fields> = [
   :word(1, none),
   :between_tabs(1, none),

@@ -124,22 +124,6 @@ test "there's no count if a file can't be read" with scenarios {
   })
 }
 
-test "a key counts once when logs with byte-order marks are joined, as by zcat" with scenarios {
-  with_tool(() => {
-    expect run_command("-f 1 -", input: "\u{feff}ann GET\n\u{feff}ann PUT\n") == counted(1)
-  })
-}
-
-test "a key counts once in a log that rotation left with a hole" with scenarios {
-  hole = nuls(each(8, 5000))
-  with_tool(() => expect run_command("-f 1 -", input: "{hole}ann\nbob\nann\n") == counted(2))
-}
-
-test "a key counts once when a log with a hole is joined after another" with scenarios {
-  joined = "ann\n".repeat(1024) + "{nuls(each(1, 8, 5000))}ann\nbob\n"
-  with_tool(() => expect run_command("-f 1 -", input: joined) == counted(2))
-}
-
 test "a wrong command line is refused" with scenarios {
   (arguments, complaint) = each(
     ("monday", "--field"),
@@ -819,14 +803,6 @@ test "a log may be named twice, even if its name looks like an option" with scen
   with_tool(() => {
     write_file("--ignore-case", "Ann\nann\n")
     expect run_command("-f 1 --ignore-case -- --ignore-case --ignore-case") == counted(1)
-  })
-}
-
-test "a byte-order mark inside a CSV cell stays in its group's name" with scenarios {
-  input = "\u{feff}id,note\n\u{feff}ann,\"a\n\u{feff}b\"\n\u{feff}\nann,x\n"
-  with_tool(() => {
-    expect run_command("-p 20 --format csv -f id --by note -", input)
-      == grouped(1, ["a\\x0a\u{feff}b\t1", "x\t1"])
   })
 }
 

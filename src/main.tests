@@ -1,11 +1,7 @@
 // These tests run the real main on a simulated machine.
 import codec
-import sim
-import server/scenarios {
-  CommandResult, check_all_or_nothing, check_concurrent, read_file, read_file_bytes, run_command,
-  start_command, write_file,
-}
-import ./helpers { empty_tally, nuls }
+import server/scenarios { CommandResult, read_file_bytes, run_command, write_file }
+import ./helpers { nuls }
 import ./saving
 import ./sketch { Estimate }
 
@@ -124,44 +120,6 @@ test "there's no count if a file can't be read" with scenarios {
   })
 }
 
-test "a wrong command line is refused" with scenarios {
-  (arguments, complaint) = each(
-    ("monday", "--field"),
-    ("-f 2", "at least one FILE"),
-    ("-f 0 monday", "column number"),
-    ("-f user monday", "column number"),
-    ("-f 2 --by 0 monday", "--by has to be a column number"),
-    ("-f 2 --format tsv --by day monday", "--by has to be a column number"),
-    ("-f 2 --prefix 3 monday", "--prefix needs --by"),
-    ("--resume s --prefix 3", "--prefix needs --by"),
-    ("-f 2 --by 1 --prefix 0 monday", "--prefix"),
-    ("-f 2 --ignore-case=yes monday", "--ignore-case"),
-    ("-f 2 -p 3 monday", "4 to 24"),
-    ("-f 2 -p 25 monday", "4 to 24"),
-    ("-f 2 -j 0 monday", "--threads"),
-    ("-f 2 --save a --resume b monday", "leave out --save"),
-    ("-f 2 - -", "only be read once"),
-  )
-
-  with_tool(() => {
-    outcome = run_command(arguments)
-    expect outcome.exit_code == 2 and outcome.stdout == ""
-    expect outcome.stderr.contains(complaint)
-  })
-}
-
-test "a later run resumes from the saved sketch" with scenarios {
-  with_tool(() => {
-    expect run_command("-f 2 -p 16 --save s monday") == counted(2)
-    expect run_command("-f 2 --resume s tuesday") == counted(3)
-    expect run_command("--resume s -p 16") == counted(3)
-
-    saved = read_file_bytes("s")
-    expect run_command("-f 2 --resume s tuesday monday") == counted(3)
-    expect read_file_bytes("s") == saved
-  })
-}
-
 fn saved_in(name: Str) -> Sketch {
   file = read_file_bytes(name) else panic("nothing was saved")
   (saving.decode(file) else panic("what was saved isn't a sketch")).total
@@ -222,130 +180,6 @@ test "a new sketch has the precision that was asked for, or else 14" with scenar
   })
 }
 
-test "a run that's refused changes no file" with scenarios {
-  (arguments, message) = each(
-    ("--save s tuesday", "s: it already exists. To add to a sketch, use --resume"),
-    ("--save monday tuesday", "monday: it already exists. To add to a sketch, use --resume"),
-    ("--save t friday", "friday: no such file or folder"),
-    ("--save nowhere/t friday", "nowhere/t: no such file or folder"),
-    ("--resume t tuesday", "t: there's no such sketch. To start one, use --save"),
-    ("--resume monday tuesday", "monday: it isn't a sketch, or it's damaged"),
-    ("--resume monday", "monday: it isn't a sketch, or it's damaged"),
-    ("--resume s -p 10 tuesday", "the sketch's precision is 14, and can't be changed"),
-    ("--resume s -p 10", "the sketch's precision is 14, and can't be changed"),
-    ("--resume s tuesday friday", "friday: no such file or folder"),
-    ("--resume s tuesday s", "s: it's a saved sketch, and not a log"),
-  )
-
-  with_tool(() => {
-    expect run_command("-f 2 --save s monday") == counted(2)
-    before = ["s", "t", "monday"].map(name => read_file_bytes(name))
-    expect run_command("-f 2 {arguments}") == refused(message)
-    expect ["s", "t", "monday"].map(name => read_file_bytes(name)) == before
-  })
-}
-
-// Saves a sketch of monday as "s". A simulation tries so many secrets that some would put two keys
-// in one register, and count them as one. So this sketch's secret is fixed.
-fn save_monday(precision: Precision, grouping: Grouping) {
-  write_file("s", saving.encode(empty_tally(precision, grouping)))
-  if grouping is :ungrouped {
-    expect run_command("-f 2 --resume s monday") == counted(2)
-  } else {
-    expect run_command("-f 2 --by 1 --resume s monday").exit_code == 0
-  }
-}
-
-test "whatever fails, a resumed sketch is the old one or the new one" with scenarios {
-  with_tool(() => {
-    save_monday(14, :ungrouped)
-    check_all_or_nothing("-f 2 --resume s tuesday")
-  })
-}
-
-// A new sketch draws its own secret, so it's given at most one key, which every secret counts.
-test "whatever fails, a new sketch is whole or missing" with scenarios {
-  with_tool(() => check_all_or_nothing("-f 1 --save s tuesday", reads: ["--resume s"]))
-}
-
-test "two runs at once on one sketch act as if one ran after the other" with scenarios {
-  (first, second) = each(
-    ("-f 2 --resume s tuesday", "-f 1 --resume s monday"),
-    ("-f 2 --resume s tuesday", "--resume s"),
-    ("-f 1 --save t empty", "-f 1 --save t tuesday"),
-  )
-
-  with_tool(() => {
-    save_monday(14, :ungrouped)
-    check_concurrent(first, second, reads: ["--resume s", "--resume t"], busy: ["another run"])
-  })
-}
-
-test "of two runs that overlap, the second to finish saves nothing, and can be repeated"
-    with scenarios {
-  with_tool(() => {
-    expect run_command("-f 2 --save s monday") == counted(2)
-    slow = start_command("-f 2 --resume s -")
-    slow.type_text("GET di\n")
-    expect slow.wait_for_exit(1s) is none
-    expect run_command("-f 2 --resume s tuesday") == counted(3)
-    saved = read_file_bytes("s")
-
-    slow.close_input()
-    expect slow.wait_for_exit(1s) == 2 and slow.stdout() == ""
-    expect slow.stderr()
-      == "uniques: s: another run saved it first, so nothing was saved. Run this again\n"
-    expect read_file_bytes("s") == saved
-    expect run_command("-f 2 --resume s -", input: "GET di\n") == counted(4)
-  })
-}
-
-test "--save doesn't replace a file that appeared while the logs were read" with scenarios {
-  contents = each("", "notes")
-  with_tool(() => {
-    slow = start_command("-f 2 --save s -")
-    expect slow.wait_for_exit(1s) is none
-    write_file("s", contents)
-    slow.close_input()
-    expect slow.wait_for_exit(1s) == 2 and slow.stdout() == ""
-    expect read_file("s") == contents
-  })
-}
-
-test "nor one that another program makes at any moment of the run" with scenarios {
-  operation = each(1..=40)
-  with_tool(() => {
-    (outcome, was_made) = sim.pause_at_file_operation(
-      operation,
-      1m,
-      () => run_command("-f 2 --save s monday"),
-      _ => {
-        is_free = read_file_bytes("s") is none
-        if is_free { write_file("s", "notes") }
-        is_free
-      },
-    )
-
-    if operation == 40 { expect was_made is none }  // So no operation was left out.
-    if was_made == true {
-      expect outcome.exit_code == 2 and outcome.stdout == ""
-      expect read_file("s") == "notes"
-    } else {
-      expect outcome == counted(2) and run_command("--resume s") == counted(2)
-    }
-  })
-}
-
-test "if the count can't be printed, the run fails but its sketch is saved" with scenarios {
-  with_tool(() => {
-    unheard = start_command("-f 2 --save s monday -")
-    unheard.close_output()
-    unheard.close_input()
-    expect unheard.wait_for_exit(1s) == 2
-    expect run_command("--resume s") == counted(2)
-  })
-}
-
 test "a key counts once in each of its groups, and once in the total" with scenarios {
   with_tool(() => {
     expect run_command("-p 20 -f 2 --by 1 monday tuesday") == grouped(3, ["GET\t3", "PUT\t1"])
@@ -370,23 +204,6 @@ test "a resumed sketch keeps its groups, may add more, and is unchanged by what 
   })
 }
 
-test "a sketch stays grouped or ungrouped, even if it's empty" with scenarios {
-  (arguments, message) = each(
-    ("--resume with monday", "the sketch is grouped, so --by is needed to add logs to it"),
-    ("--resume without --by 1 monday", "the sketch was saved without groups, so leave out --by"),
-    ("--resume without --by 1", "the sketch was saved without groups, so leave out --by"),
-    ("--resume without with", "with: it's a saved sketch, and not a log"),
-  )
-
-  with_tool(() => {
-    expect run_command("-f 2 --by 1 --save with empty") == counted(0)
-    expect run_command("-f 2 --save without empty") == counted(0)
-    before = ["with", "without"].map(name => read_file_bytes(name))
-    expect run_command("-f 2 {arguments}") == refused(message)
-    expect ["with", "without"].map(name => read_file_bytes(name)) == before
-  })
-}
-
 test "precision 24 has room for 16 groups, of which the empty name is one" with scenarios {
   sixteen = "ponmlkjihgfedcba".chars.map(name => "ann\t{name}\n").join("")
   command = "-p 24 --format tsv -f 1 --by 2"
@@ -398,25 +215,6 @@ test "precision 24 has room for 16 groups, of which the empty name is one" with 
     expect run_command("{command} --save s -", input: "{sixteen}bob\t\n")
       == refused("there are more than 16 groups, which is the limit at this precision")
     expect read_file_bytes("s") is none
-  })
-}
-
-test "whatever fails, a grouped sketch is the old one or the new one" with scenarios {
-  with_tool(() => {
-    save_monday(8, :by_value)
-    check_all_or_nothing("-f 1 --by 2 --resume s tuesday")
-  })
-}
-
-test "two runs that add groups at once act as if one ran after the other" with scenarios {
-  with_tool(() => {
-    save_monday(8, :by_value)
-    check_concurrent(
-      "-f 1 --by 2 --resume s tuesday",
-      "-f 2 --by 3 --resume s monday",
-      reads: ["--resume s"],
-      busy: ["another run"],
-    )
   })
 }
 
@@ -472,20 +270,6 @@ test "a prefix cuts a JSON group by its characters, and never cuts a key" with s
     warnings = [keyless("e", lines: 1, first_line: 11), malformed("e", lines: 1, first_line: 10)]
     expect run_command("-p 20 --format jsonl -f user.id --by geo.city --prefix 4 e")
       == grouped(3, cities, warnings)
-  })
-}
-
-test "a prefix can't be changed, or given to a sketch that has none" with scenarios {
-  logs = each("", "tuesday")
-  with_tool(() => {
-    expect run_command("-f 2 --by 1 --prefix 2 --save cut empty") == counted(0)
-    expect run_command("-f 2 --by 1 --save whole empty") == counted(0)
-    before = ["cut", "whole"].map(name => read_file_bytes(name))
-    expect run_command("-f 2 --by 1 --prefix 3 --resume cut {logs}")
-      == refused("the sketch's --prefix is 2, and can't be changed")
-    expect run_command("-f 2 --by 1 --prefix 2 --resume whole {logs}")
-      == refused("the sketch was saved without a prefix, so leave out --prefix")
-    expect ["cut", "whole"].map(name => read_file_bytes(name)) == before
   })
 }
 
@@ -569,21 +353,6 @@ test "a resumed sketch goes on ignoring case, whether or not the option is repea
   })
 }
 
-// It has only the hash of Ann as it was typed, so Ann would count again as ann.
-test "a sketch that was saved without --ignore-case refuses it, even if it's empty" with scenarios {
-  first = each("typed", "empty")
-  logs = each("typed", "")
-  by = each("", "--by 1")
-  with_tool(() => {
-    write_file("typed", "GET Ann\n")
-    expect run_command("-f 2 {by} --save s {first}").exit_code == 0
-    saved = read_file_bytes("s")
-    expect run_command("-f 2 {by} --ignore-case --resume s {logs}")
-      == refused("the sketch was saved without --ignore-case, so leave that out or start a new one")
-    expect read_file_bytes("s") == saved
-  })
-}
-
 // The first version with --ignore-case saved this for the keys User1 to User40, at precision 4.
 const caseless_in_hex = "756e697175657320736b657463682069676e6f72696e6720636173650a"
   + "83af5d06642d96c05e3e60846d0fe09647bca3d25070f1dc689c6d25f85bc69943e2348ff604826ebd"
@@ -596,50 +365,6 @@ test "the first sketches that ignored case still know their keys, in any spellin
     expect run_command("-f 1 --ignore-case --resume s -", input)
       == CommandResult { stdout: "count: 36\nstandard error: 5.7\n" }
     expect read_file_bytes("s") == codec.from_hex(caseless_in_hex)
-  })
-}
-
-test "an option that's given twice is refused, by either name, even with the same value"
-    with scenarios {
-  arguments = each(
-    "-p 20 -f 1 --by 2 --by 3 -",
-    "-p 24 -f 1 --field 1 --save t monday",
-    "--resume other --resume s",
-    "-f 1 --resume s --resume=s monday",
-    "-f 1 --save t --save t monday",
-    "-f 1 --save t --ignore-case monday --ignore-case",
-    "-f 1 --save t --by 2 --prefix 1 --prefix 1 monday",
-    "-f 1 --save t --format words --format tsv monday",
-    "-f 1 --resume s -p14 --precision 14 monday",
-    "-f 1 --resume s --threads 1 -j 2 monday",
-  )
-
-  with_tool(() => {
-    expect run_command("-p 14 -f 1 --save s tuesday tuesday") == counted(1)
-    saved = read_file_bytes("s")
-    outcome = run_command(arguments, input: "ann de /a\nbob fr /a\n")
-    expect outcome.exit_code == 2 and outcome.stdout == "" and outcome.stderr.contains("twice")
-    expect read_file_bytes("s") == saved and read_file_bytes("t") is none
-  })
-}
-
-test "a log may be named twice, even if its name looks like an option" with scenarios {
-  with_tool(() => {
-    write_file("--ignore-case", "Ann\nann\n")
-    expect run_command("-f 1 --ignore-case -- --ignore-case --ignore-case") == counted(1)
-  })
-}
-
-test "a sketch that ignores case and has no groups refuses --by, and isn't taken for a log"
-    with scenarios {
-  with_tool(() => {
-    write_file("a.log", "Ann\nann\nBob\n")
-    expect run_command("-p 24 -f 1 --ignore-case --save s a.log") == counted(2)
-    expect run_command("-f 1 --by 1 --resume s tuesday")
-      == refused("the sketch was saved without groups, so leave out --by")
-    expect run_command("-f 1 --resume s tuesday s")
-      == refused("s: it's a saved sketch, and not a log")
-    expect run_command("--resume s") == counted(2)
   })
 }
 

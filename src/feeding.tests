@@ -1,7 +1,7 @@
 import concurrency_check { Call, Timing }
 import system { FakeDisk, FakeStdin }
 import tasks
-import ./helpers { empty_tally, save_log, secret }
+import ./helpers { empty_tally, numbered_lines, save_log, secret }
 import ./model { Model }
 import ./sketch { Estimate, Sketch }
 
@@ -80,11 +80,6 @@ test "threaded feeding matches some sequential order of feeds" (
   }
 }
 
-// A line for each of these numbers, which is its key.
-fn numbered(from: Int, to: Int) -> Text {
-  List.filled_by(to - from, index => "{from + index}\n").join("")
-}
-
 fn feed_in_order(to: Int) -> Sketch {
   var fed = Sketch.new(secret, 12)
   for key in 0..to { fed.feed(sketch.hash_key(secret, "{key}")) }
@@ -93,7 +88,7 @@ fn feed_in_order(to: Int) -> Sketch {
 
 test "one log is fed in order, wherever its last batch ends" {
   keys = each(0, 1, batch_size - 1, batch_size, batch_size + 1, 2 * batch_size + 9)
-  (fed, _) = feed_logs(empty_tally(12), [save_log("log", numbered(0, keys))], :word(1, none))
+  (fed, _) = feed_logs(empty_tally(12), [save_log("log", numbered_lines(0, keys))], :word(1, none))
   expect fed.total == feed_in_order(keys)
 }
 
@@ -115,7 +110,8 @@ test "full batches are fed before their log ends" with Stdin = FakeStdin.new([])
 
 fn check_overlapping_logs(keys_each: Int) {
   half = keys_each / 2
-  inputs = [0, half, 2 * half].map(from => save_log("{from}", numbered(from, from + keys_each)))
+  inputs =
+    [0, half, 2 * half].map(from => save_log("{from}", numbered_lines(from, from + keys_each)))
   expected = feed_in_order(2 * half + keys_each)
   simulate(only: [], () => {
     (fed, _) = feed_logs(empty_tally(12), inputs, :word(1, none))
@@ -134,7 +130,7 @@ test "threads lose no key of logs that take several batches, and repeating them 
 }
 
 test "a read that fails never leaves a count of part of the input" {
-  inputs = [save_log("first", numbered(0, 40)), save_log("second", numbered(40, 90))]
+  inputs = [save_log("first", numbered_lines(0, 40)), save_log("second", numbered_lines(40, 90))]
   simulate(() => {
     (fed, _) = feed_logs(empty_tally(12), inputs, :word(1, none)) catch io.Error(_) { return }
     expect fed.total.registers == feed_in_order(90).registers

@@ -25,6 +25,11 @@ pub fn save_log(name: Str, contents: [u8]) -> Input {
   Input.inspect(name, "./{name}")
 }
 
+// A line for each number in `from..to`, which is its key.
+pub fn numbered_lines(from: Int, to: Int) -> Text {
+  List.filled_by(to - from, index => "{from + index}\n").join("")
+}
+
 pub fn nuls(count: Int) -> Text { "\0".repeat(count) }
 
 // A key may have a NUL, but not near the start of its log.

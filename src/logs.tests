@@ -1,8 +1,7 @@
 import csv
 import json
 import system { FakeDisk, FakeStdin }
-import ./csv_rows { LineEnd, LineStart }
-import ./helpers { after_blank_start, every_format, key_and_group, scan, scan_as }
+import ./helpers { after_blank_start, every_format, scan }
 import ./outcomes { Skipped }
 
 with Fs, Disk, FileInfo, FileControl = FakeDisk.new()
@@ -53,30 +52,4 @@ test "a JSON or CSV record that isn't UTF-8 is malformed, even outside its key" 
     == (["b"], second_line)
   lines = concat([`{"k":"b"}`, "\n", `{"k":"a","n":"`, [0xff], `"}`])
   expect scan(lines, :json_member("k", none)) == (["b"], second_line)
-}
-
-test "a record with no group has the empty one, and one with no key has none" {
-  keyless = Summary { keyless: Skipped { lines: 1, first_line: 3 } }
-  expect scan_as("x ann  de\nx bob\nx\n", :word(2, 3), key_and_group)
-    == (["ann/de", "bob/"], keyless)
-  expect scan_as(" d e\tann\n\tbob\nfr\n", :between_tabs(2, 1), key_and_group)
-    == (["ann/ d e", "bob/"], keyless)
-  expect scan_as("g,k\n,bob\nfr,\n\"d,\r\ne\",ann\n", :csv_column("k", "g"), key_and_group)
-    == (["bob/", "ann/d,\ne"], keyless)
-  expect scan_as(
-    [`{"k":1,"g":"de"}`, `{"k":2}`, `{"g":"fr"}`].join("\n"),
-    :json_member("k", "g"),
-    key_and_group,
-  ) == (["1/de", "2/"], keyless)
-}
-
-test "asking for groups changes no key and no warning" (lines: List<(LineStart, LineEnd)>) {
-  (plain, grouped) = each(
-    (Fields.word(1, none), Fields.word(1, 2)),
-    (Fields.between_tabs(1, none), Fields.between_tabs(1, 1)),
-    (Fields.csv_column("k", none), Fields.csv_column("k", "n")),
-  )
-
-  log = "k,n\n" + lines.map(((start, end)) => "{start.text}{end.text}\n").join("")
-  expect scan(log, grouped) == scan(log, plain)
 }

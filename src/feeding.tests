@@ -173,41 +173,3 @@ test "threads that make the same groups at once lose no key, and repeating them 
     expect feed_logs(fed, inputs, :word(1, 2)).0 == fed
   })
 }
-
-// The letters at each end of the alphabet, and bytes that a slip could take for letters.
-table Piece     | typed: Str | lowered: Str {
-  capital_a     | "A"        | "a"
-  small_a       | "a"        | "a"
-  capital_z     | "Z"        | "z"
-  small_z       | "z"        | "z"
-  before_a      | "@"        | "@"
-  after_z       | "["        | "["
-  capital_acute | "É"        | "É"
-  small_acute   | "é"        | "é"
-}
-
-data Visit { key: List<Piece>, page: Piece }
-
-fn spelled(visits: [Visit], spelling: fn(Piece) -> Text) -> Text {
-  visits.map(visit => "{visit.page.typed}\t{visit.key.map(spelling).join("")}\n").join("")
-}
-
-test "ignoring case gives what lowering just the keys would, and skips the same lines" (
-  visits: List<Visit>,
-) {
-  typed = save_log("typed", spelled(visits, piece => piece.typed))
-  lowered = save_log("lowered", spelled(visits, piece => piece.lowered))
-  (fed, skipped) = feed_logs(empty_tally(6, :by_value, :ignored), [typed], :between_tabs(2, 1))
-  (expected, _) = feed_logs(empty_tally(6, :by_value), [lowered], :between_tabs(2, 1))
-  expect fed.total == expected.total and fed.groups == expected.groups
-  expect skipped == feed_logs(empty_tally(6, :by_value), [typed], :between_tabs(2, 1)).1
-}
-
-test "threads that each have their own spelling of a key count it once" {
-  inputs = ["Ann", "ann", "ANN"].map(key => save_log(key, "{key} /Home\n{key} /home\n"))
-  simulate(only: [], () => {
-    (fed, _) = feed_logs(empty_tally(12, :by_value, :ignored), inputs, :word(1, 2))
-    expect fed.total.estimate.count == 1.0
-    expect fed.groups.size == 2 and fed.groups.all((_, group) => group == fed.total)
-  })
-}

@@ -1,3 +1,4 @@
+// What holds in more than one format. Each format has tests of its own too.
 import csv
 import json
 import system { FakeDisk, FakeStdin }

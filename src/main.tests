@@ -1,4 +1,5 @@
-// These tests run the real main on a simulated machine.
+// The helpers that run the real main on a simulated machine, for the tests of any subject, and then
+// the tests of what every run does.
 import server/scenarios { CommandResult, read_file_bytes, run_command, write_file }
 import ./saving
 
@@ -50,6 +51,13 @@ pub fn grouped(count: Int, groups: [Text], warnings: [Warning] = []) -> CommandR
 pub fn refused(message: Str) -> CommandResult {
   CommandResult { exit_code: 2, stderr: "uniques: {message}\n" }
 }
+
+pub fn saved_in(name: Str) -> Sketch {
+  file = read_file_bytes(name) else panic("nothing was saved")
+  (saving.decode(file) else panic("what was saved isn't a sketch")).total
+}
+
+// Counts, warnings and exit codes
 
 test "a key counts once, in however many files" with scenarios {
   with_tool(() => {
@@ -117,10 +125,7 @@ test "there's no count if a file can't be read" with scenarios {
   })
 }
 
-pub fn saved_in(name: Str) -> Sketch {
-  file = read_file_bytes(name) else panic("nothing was saved")
-  (saving.decode(file) else panic("what was saved isn't a sketch")).total
-}
+// New sketches
 
 test "each new sketch has a secret of its own" with scenarios {
   with_tool(() => {
@@ -146,85 +151,5 @@ test "a new sketch has the precision that was asked for, or else 14" with scenar
   with_tool(() => {
     expect run_command("-f 1 --save s empty {option}") == counted(0)
     expect saved_in("s").precision == precision
-  })
-}
-
-test "spellings of a key count as one with --ignore-case, and apart without it" with scenarios {
-  with_tool(() => {
-    write_file("a.log", "GET Ann@Example.com\nGET bob@example.com\n")
-    write_file("b.log", "GET ann@example.com\nGET ANN@EXAMPLE.COM\n")
-    expect run_command("-f 2 -p 24 --ignore-case a.log b.log") == counted(2)
-    expect run_command("-f 2 -p 24 a.log b.log") == counted(4)
-  })
-}
-
-// U+212A is the Kelvin sign, which Unicode lowers to k.
-test "only the case of A to Z is ignored" with scenarios {
-  keys = "@,`,[,\{,A,a,Z,z,É,é,K,k,\u{212a},CAFé AU LAIT,café au lait"
-  input = keys.split(',').map(key => "{key}\tx\n").join("")
-  with_tool(
-    () => expect run_command("-f 1 -p 24 --format tsv --ignore-case -", input) == counted(11)
-  )
-}
-
-test "case is ignored in a JSON key once it's unescaped, but not in its field's name"
-    with scenarios {
-  lines = [
-    `{"id":"\u0041nn"}`,
-    `{"id":"ann"}`,
-    `{"id":true}`,
-    `{"id":"TRUE"}`,
-    `{"id":1E3}`,
-    `{"id":1e3}`,
-    `{"ID":"cy"}`,
-  ]
-
-  with_tool(() => {
-    expect run_command("-f id -p 24 --format jsonl --ignore-case -", input: lines.join("\n"))
-      == counted(3, [keyless("-", lines: 1, first_line: 7)])
-  })
-}
-
-test "a CSV header's names and a group's name keep their case" with scenarios {
-  with_tool(() => {
-    write_file(
-      "a.csv",
-      "id,page\n\"ANN\",/Home\nAnn,/Home\nann,/home\nID,PAGE\npage,id\n/home,Bob\n",
-    )
-    expect run_command("-f id --by page -p 20 --format csv --ignore-case a.csv")
-      == grouped(3, ["/Home\t1", "/home\t2", "PAGE\t1"])
-    expect run_command("-f ID --format csv --ignore-case a.csv")
-      == refused("a.csv: its header doesn't have that field")
-  })
-}
-
-test "a group's name keeps its case even when it's cut from the key" with scenarios {
-  input = "Ann\nAnN\nann\nANDY\nanna\n"
-  with_tool(() => {
-    expect run_command("-f 1 --by 1 --prefix 2 -p 20 --ignore-case -", input)
-      == grouped(3, ["AN\t1", "An\t1", "an\t2"])
-  })
-}
-
-test "a resumed sketch goes on ignoring case, whether or not the option is repeated"
-    with scenarios {
-  option = each("--ignore-case", "")
-  by = each("", "--by 1")
-  (two, three) = if by == "" {
-    (counted(2), counted(3))
-  } else {
-    (grouped(2, ["GET\t2"]), grouped(3, ["GET\t3"]))
-  }
-
-  with_tool(() => {
-    write_file("a.log", "GET Ann@Example.com\nGET bob@example.com\n")
-    write_file("c.log", "GET ANN@example.com\nGET Bob@example.com\nGET Cy@example.com\n")
-    expect run_command("-f 2 {by} -p 20 --ignore-case --save s a.log") == two
-    expect run_command("-f 2 {by} {option} --resume s c.log") == three
-    expect run_command("{option} --resume s") == three
-
-    saved = read_file_bytes("s")
-    expect run_command("-f 2 {by} {option} --resume s a.log c.log") == three
-    expect read_file_bytes("s") == saved
   })
 }

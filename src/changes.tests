@@ -59,7 +59,7 @@ fn empty_in_place(offset: Size) {
 
 test "a log that already has a hole is refused if it's emptied again"
     with Fs, Disk, FileInfo, FileControl = FakeDisk.new() {
-  holed = "\0".repeat(10_000) + ann_log
+  holed = nuls(10_000) + ann_log
   io.save("log", holed)
   expect count_keys(() => empty_in_place(holed.size)) fails Changed {}
 }

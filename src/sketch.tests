@@ -25,7 +25,7 @@ test "a full sketch has a finite count, and takes no more" {
 type SmallPrecision = Int where 4 <= it <= 7
 type Zeros = Int where 0 <= it <= 60
 
-test "it matches the model" (precision: SmallPrecision, feeds: List<(u8, Zeros, u64)>) {
+test "a sketch matches the model" (precision: SmallPrecision, feeds: List<(u8, Zeros, u64)>) {
   var sketch = Sketch.new(secret, precision), model = Model.new(precision)
   for (top, zeros, rest) in feeds {
     hash = (u64(top) <<% (64 - precision)) | ((rest >> precision) >> zeros)

@@ -1,11 +1,7 @@
 #!/bin/sh
 # Runs the built program, $PROGRAM, with groups, on real threads and up to the limit on groups.
 set -eu
-
-fail() {
-  echo "$1"
-  exit 1
-}
+. "$(dirname "$0")/helpers.sh"
 
 # Four logs each have all 30 days. Day d has the 1,000 d customers from 1 up, four times over.
 for log in 1 2 3 4; do
@@ -25,7 +21,7 @@ awk -F '\t' '
   }
   END { if (NR != 32) exit 1 }
 ' out || fail "the daily counts were: $(cat out)"
-[ "$(ls -l days | cut -c 1-10)" = "-rw-------" ] || fail "others can read the secret"
+expect_private days
 [ "$(wc -c < days)" -le $((31 * (16384 + 100))) ] || fail "30 groups took $(wc -c < days) bytes"
 
 # Records that have been seen change nothing, down to the last bit.
@@ -40,16 +36,14 @@ expect_limit() {
   rm -f full
   seq 2 "$2" | sed 's/^/ann /' > most
   "$PROGRAM" -f 1 --by 2 -p "$1" --save full most most > out
-  echo ann | "$PROGRAM" -f 1 --by 2 --resume full - most > out
-  [ "$(cut -f 2,3 out | grep -c '^1.0\.0$')" = "$2" ] || fail "$2 groups gave: $(head out)"
+  echo ann | "$PROGRAM" -f 1 --by 2 --resume full - most > report
+  [ "$(cut -f 2,3 report | grep -c '^1.0\.0$')" = "$2" ] || fail "$2 groups gave: $(head report)"
 
   saved=$(cksum < full)
-  code=0
-  echo ann 1 | "$PROGRAM" -f 1 --by 2 --resume full - > refused 2> err || code=$?
-  [ "$code" = 2 ] && [ ! -s refused ] && grep -q "more than $2 groups" err \
-    || fail "one more than $2 groups exited with $code, and printed: $(cat err)"
+  echo ann 1 | capture "$PROGRAM" -f 1 --by 2 --resume full -
+  expect_refused "one more than $2 groups" "more than $2 groups"
   [ "$(cksum < full)" = "$saved" ] || fail "one more than $2 groups changed the sketch"
-  "$PROGRAM" --resume full | cmp out
+  "$PROGRAM" --resume full | cmp report
 }
 
 expect_limit 12 65536

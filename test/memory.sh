@@ -2,16 +2,12 @@
 # Checks that the memory of the built program, $PROGRAM, doesn't grow with the length of a log. It
 # compares the peak resident memory of two runs, so what the machine adds to both doesn't matter.
 set -eu
+. "$(dirname "$0")/helpers.sh"
 
 short=50000
 long=3000000
 options=''
 allowed_kb=2048  # That's less than a byte for each key of the long log.
-
-fail() {
-  echo "$1"
-  exit 1
-}
 
 # Prints a header, and then a template once for each key, with the key in place of each &.
 repeat() {
@@ -23,12 +19,8 @@ repeat() {
 # with $2 and count the keys, since a run that gave up early would take little memory too.
 measure() {
   "$3" > log
-  code=0
-  cat log | env time -q -f %M -o peak "$PROGRAM" -f 1 $options --format "$1" log - > out 2> err \
-    || code=$?
-  count=$(sed -n 's/^count: //p' out)
-  [ "$code" = "$2" ] && [ "$count" -gt $((keys * 9 / 10)) ] \
-    || fail "$3 ($1) with $keys keys exited with $code, and printed: $(cat out err)"
+  cat log | capture env time -q -f %M -o peak "$PROGRAM" -f 1 $options --format "$1" log -
+  expect_count_above "$3 ($1) with $keys keys" $((keys * 9 / 10)) "$2"
   peak_kb=$(cat peak)
 }
 
@@ -109,7 +101,8 @@ for around_hole in jsonl csv; do expect_no_growth $around_hole 1 later_hole; don
 # A log that's named as a sketch by mistake isn't read in whole.
 for logs in "" /dev/null; do
   seq $long > log
-  env time -q -f %M -o peak "$PROGRAM" -f 1 --resume log $logs 2> err || true
-  grep -q "isn't a sketch" err && [ "$(cat peak)" -le $((short_kb + allowed_kb)) ] \
-    || fail "a log that was named as a sketch took $(cat peak) KB, and gave: $(cat err)"
+  capture env time -q -f %M -o peak "$PROGRAM" -f 1 --resume log $logs
+  expect_refused "a log that was named as a sketch" "isn't a sketch"
+  [ "$(cat peak)" -le $((short_kb + allowed_kb)) ] \
+    || fail "a log that was named as a sketch took $(cat peak) KB"
 done

@@ -1,18 +1,13 @@
 #!/bin/sh
 # Rotates real logs under the built program, $PROGRAM.
 set -eu
-
-fail() {
-  echo "$1"
-  exit 1
-}
+. "$(dirname "$0")/helpers.sh"
 
 run=''
 trap '[ -z "$run" ] || kill -KILL $run' EXIT
 
 finish() {
-  code=0
-  wait $run || code=$?
+  keep_exit_code wait $run
   run=''
 }
 
@@ -41,12 +36,13 @@ start_paused() {
     finish
   done
 
-  fail "the run couldn't be paused in time, and printed: $(cat out err)"
+  fail_run "the run couldn't be paused in time"
 }
 
+# The run that $2 describes found that the log $1 had changed, and saved nothing.
 expect_changed() {
-  [ "$code" = 2 ] && [ ! -s out ] && [ ! -e s ] && grep -q "^uniques: $1: .*changed" err \
-    || fail "$2, it exited with $code, and printed: $(cat out err)"
+  expect_refused "$2" "^uniques: $1: .*changed"
+  [ ! -e s ] || fail "$2, a sketch was saved"
 }
 
 # The logger writes on at its old offset, so the log is no shorter for having been emptied.
@@ -71,8 +67,7 @@ mv live.log live.log.1
 echo customer2 > live.log
 kill -CONT $run
 finish
-[ "$code" = 0 ] && [ "$(sed -n 's/^count: //p' out)" -gt 4500000 ] \
-  || fail "when the log grew and was renamed, it exited with $code, and printed: $(cat out err)"
+expect_count_above "when the log grew and was renamed" 4500000 0
 
 # Leaves a run reading a pipe, while app.log.1 and app.log wait their turns.
 start_waiting() {
@@ -105,11 +100,10 @@ expect_changed app.log "when a log was emptied as it waited"
 start_waiting
 echo cy >> app.log
 finish_waiting
-[ "$code" = 0 ] && grep -qx "count: 3" out \
-  || fail "when a log grew as it waited, it exited with $code, and printed: $(cat out err)"
+expect_count "when a log grew as it waited" 3
 
-# So a waiting log can't be kept open.
+# A run may have far more logs than it may have open files, so none is kept open while it waits.
 mkdir many
 for number in $(seq 30000); do echo "user$number" > many/$number; done
-(ulimit -n 64 && STET_CORES=4 "$PROGRAM" -f 1 -p 24 many/*) > out
-grep -Eqx "count: (299|300).." out || fail "30,000 logs gave: $(cat out)"
+(ulimit -n 64 && capture env STET_CORES=4 "$PROGRAM" -f 1 -p 24 many/*)
+expect_count "30,000 logs" "(299|300).."

@@ -1,11 +1,7 @@
 #!/bin/sh
 # Runs the built program, $PROGRAM, on real threads, pipes and files. It starts in an empty folder.
 set -eu
-
-fail() {
-  echo "$1"
-  exit 1
-}
+. "$(dirname "$0")/helpers.sh"
 
 # Checks the report in the file out against the true count, and its relative standard error against
 # a ceiling. The secret is random, but six standard errors are exceeded twice in a billion runs.
@@ -15,10 +11,6 @@ expect_near() {
     /^standard error: / { error = $3 }
     END { exit !(error > 0 && error < ceiling * truth && (count - truth) ^ 2 < (6 * error) ^ 2) }
   ' out || fail "expected a count near $1, but got: $(cat out)"
-}
-
-expect_private() {
-  [ "$(ls -l "$1" | cut -c 1-10)" = "-rw-------" ] || fail "others can read the secret"
 }
 
 # Eight logs of a million lines, each of which shares half of its keys with the next.
@@ -60,9 +52,8 @@ cmp before caseless
 # A large log is named as a sketch by mistake.
 cat 0.log 1.log 2.log > large
 for logs in "" 0.log; do
-  code=0
-  "$PROGRAM" -f 2 --resume large $logs 2> err || code=$?
-  [ "$code" = 2 ] && grep -q "isn't a sketch" err || fail "a log was taken for a sketch: $(cat err)"
+  capture "$PROGRAM" -f 2 --resume large $logs
+  expect_refused "a log that was named as a sketch" "isn't a sketch"
 done
 
 # Records have no size limit. These three keys are 8 MB each, and differ only in their last byte.
@@ -79,8 +70,8 @@ long_keys '' '' > long.tsv
 { echo 1; long_keys '"' '"'; } > long.csv
 long_keys '{"1":"' '"}' > long.jsonl
 for format in words tsv csv jsonl; do
-  "$PROGRAM" -f 1 -p 24 --format $format long.$format > out
-  grep -qx "count: 3" out || fail "three long keys in $format gave: $(cat out)"
-  "$PROGRAM" -f 1 -p 24 --format $format --ignore-case long.$format > out
-  grep -qx "count: 2" out || fail "ignoring their case in $format gave: $(cat out)"
+  capture "$PROGRAM" -f 1 -p 24 --format $format long.$format
+  expect_count "three long keys in $format" 3
+  capture "$PROGRAM" -f 1 -p 24 --format $format --ignore-case long.$format
+  expect_count "three long keys in $format, ignoring case" 2
 done

@@ -2,14 +2,10 @@
 # Checks how many files the built program, $PROGRAM, reads at once. The files are named pipes, and a
 # write to one only goes through once the program has opened it.
 set -eu
+. "$(dirname "$0")/helpers.sh"
 
 # The program takes this for the number of cores, so the machine's own doesn't matter.
 export STET_CORES=3
-
-fail() {
-  echo "$1"
-  exit 1
-}
 
 # Writes a pipe's name to it as a key, and gives up after some seconds if nobody is reading it.
 write_key() { timeout "$2" sh -c 'echo "$0" > "$0"' "$1"; }
@@ -20,7 +16,7 @@ expect_at_once() {
   shift
   rm -f 1 2 3 4
   mkfifo 1 2 3 4
-  timeout 100 "$PROGRAM" -f 1 -p 24 "$@" 1 2 3 4 > out &
+  timeout 100 "$PROGRAM" -f 1 -p 24 "$@" 1 2 3 4 > out 2> err &
   program=$!
   trap 'kill $program 2> /dev/null' EXIT
 
@@ -32,9 +28,9 @@ expect_at_once() {
     write_key "$pipe" 30 || fail "with '$*', it read fewer than $threads at once"
   done
 
-  wait $program || fail "with '$*', it failed"
+  keep_exit_code wait $program
   trap - EXIT
-  grep -qx "count: 4" out || fail "with '$*', it printed: $(cat out)"
+  expect_count "with '$*'" 4
 }
 
 expect_at_once 3

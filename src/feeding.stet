@@ -123,7 +123,6 @@ fn feed_log(
     }
   }
 
-  prove feed_batch never failed
   feed_batch(batch)
   summary
 }

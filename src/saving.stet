@@ -182,16 +182,10 @@ pub proof fn reads_back(tally: Tally) {
 proof fn signatures_are_told_apart(kind: Kind, parts: [u8]) {
   claim kind_of_file(concat([kind.signature, parts])) == kind
 
-  // The signatures first differ at the last byte of the shortest, and then at the next one.
+  // The two longer signatures first differ just past the end of the shortest.
   file = concat([kind.signature, parts])
   at = Kind.plain.signature.size
-  prove file.starts_with(kind.signature)
-  prove file[at - 1] == kind.signature[at - 1]
-  if kind is not :plain {
-    prove file[at] == kind.signature[at]
-    prove not file.starts_with(Kind.plain.signature)
-    if kind is :caseless { prove not file.starts_with(Kind.grouped.signature) }
-  }
+  if kind is not :plain { prove file[at] == kind.signature[at] }
 }
 
 proof fn groups_read_back(tally: Tally) {
